@@ -1,6 +1,7 @@
 // A penalty ladder says what canceling costs as the sailing gets closer.
 import time { Date }
 import ./money { Amount, Money }
+import ./names { Name }
 
 pub type Days = Int where it >= 0, "can't be negative"
 pub type Months = Int where it >= 1, "must be at least 1"
@@ -15,7 +16,7 @@ pub data Step {
 
 // The steps may be in any order. Of those that have been reached, the harshest counts.
 pub data Ladder {
-  name: Text,
+  name: Name,
   steps: List<Step>,
   credit_months: Months,  // How long a credit from one of its bookings lasts.
   credit_transferable: Bool = false,
