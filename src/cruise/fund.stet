@@ -1,0 +1,96 @@
+// A fund is the money from one payment or one promotion. It's never mixed with other money, so it
+// can be followed however it's split up, and it has one owner for good.
+import time { Date }
+import ./money { Amount, Money, PositiveAmount }
+import ./names { Name }
+
+pub type Kind =
+  | refundable
+  | locked  // Not refundable, unless the line cancels the booking that it's on.
+  | non_refundable
+  | promotional
+
+// A penalty is named after the booking that it was charged on.
+pub type Place = booking(Name) | credit(Name) | refund | penalty(Name)
+
+pub data Position {
+  place: Place,
+  kind: Kind,
+  via: Name? = none,  // For money on a booking, the credit that it came from.
+}
+
+pub data Movement { day: Date, amount: PositiveAmount, from: Position, to: Position }
+
+pub type Fund {
+  pub readonly id: Name,
+  pub readonly owner: Name,
+  pub readonly amount: PositiveAmount,
+  pub readonly received: Date,
+  pub readonly start: Position,
+  pub readonly trail: List<Movement>,
+  pub readonly balances: Map<Position, PositiveAmount>,
+}
+  // Every cent is somewhere, and the trail says how it got there.
+  claim @balances.values().sum() == @amount
+  claim every position: Position {
+    (@balances.get(position) else 0).units
+      == (if position == @start { @amount.units } else { 0 }) + net_cents(@trail, position)
+  }
+  // A promotion stays promotional, and paid money never becomes so.
+  claim every position, _ in @balances {
+    (position.kind == :promotional) == (@start.kind == :promotional)
+  }
+  // Only refundable money is ever refunded.
+  claim every position, _ in @balances { position.place != :refund or position.kind == :refundable }
+
+spec fn net_cents(trail: [Movement], position: Position) -> Int {
+  trail.sum(step => if step.to == position { step.amount.units } else { 0 })
+    - trail.sum(step => if step.from == position { step.amount.units } else { 0 })
+}
+
+table may_become(from: Kind, to: Kind) -> Bool {
+  :refundable     | :refundable or :locked                    => true
+  :locked         | :refundable or :locked or :non_refundable => true
+  :non_refundable | :non_refundable                           => true
+  :promotional    | :promotional                              => true
+  _               | _                                         => false
+}
+
+pub spec fn is_allowed(from: Position, to: Position) -> Bool {
+  may_become(from.kind, to.kind)
+    and (to.place != :refund or (from.kind == :refundable and to.kind == :refundable))
+}
+
+pub fn Fund.new(
+  take id: Name,
+  take owner: Name,
+  amount: PositiveAmount,
+  received: Date,
+  take start: Position,
+) -> Fund {
+  proved require start.place != :refund
+
+  var balances = Map<Position, PositiveAmount>()
+  balances[start] = amount
+  Fund { id, owner, amount, received, start, trail: [], balances }
+}
+
+pub fn Fund.is_promotion(self) -> Bool { @start.kind == :promotional }
+
+pub fn Fund.balance(self, position: Position) -> Amount { @balances.get(position) else 0 }
+
+pub fn Fund.record(edit self, take movement: Movement) {
+  proved require is_allowed(movement.from, movement.to)
+  require movement.amount <= @balance(movement.from)
+
+  left = @balance(movement.from) - movement.amount
+  if left > 0 { @balances[movement.from] = left } else { _ = @balances.swap_remove(movement.from) }
+  @balances[movement.to] = (@balances.get(movement.to) else 0) + movement.amount
+  @trail.push(movement)
+}
+
+pub proof fn a_promotion_is_never_refunded(promotion: Fund) {
+  require promotion.is_promotion()
+
+  claim every position, _ in promotion.balances { position.place != :refund }
+}
