@@ -1,7 +1,13 @@
 import time { Date }
+import ./names { Name }
 
 // Why an event can't happen.
-pub type Refusal = already_canceled | canceled_by_line | sailed(Date)
+pub type Refusal =
+  | already_canceled
+  | canceled_by_line
+  | sailed(Date)
+  | name_taken(Name)
+  | too_much_money
 
 pub Refusal is Shown {
   fn text(self) -> Text {
@@ -9,6 +15,8 @@ pub Refusal is Shown {
       :already_canceled => "the booking is already canceled"
       :canceled_by_line => "the line canceled this trip, so it can only be moved or canceled"
       :sailed(day) => "the ship sailed on {day}"
+      :name_taken(name) => "the name {name} is already in use"
+      :too_much_money => "the amounts add up to more than can be counted"
     }
   }
 }

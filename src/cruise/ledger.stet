@@ -1,0 +1,77 @@
+// The ledger keeps every fund, and finds the money that's in a place.
+import time { Date }
+import ./fund { Fund, Movement, Place, Position }
+import ./money { Amount, Money, PositiveAmount }
+import ./names { Name }
+import ./refusal { Refusal }
+
+// The part of a fund that's in one position.
+pub data Holding { source: Name, owner: Name, position: Position, amount: PositiveAmount }
+
+pub type Ledger {
+  pub readonly funds: Map<Name, Fund> = Map(),
+  // Since this fits in an Amount, so does any sum of holdings.
+  total: Amount = 0,
+  // The funds that have ever been in each place, in the order that they first arrived.
+  arrivals: Map<Place, Set<Name>> = Map(),
+}
+  claim @total == @funds.values().sum(each => each.amount)
+  claim every id, each in @funds {
+    every position, _ in each.balances {
+      @arrivals.get(position.place) is some(ids) and ids.has(id)
+    }
+  }
+
+// No fund was dropped, resized, handed to someone else, or changed from a promotion to a payment.
+pub spec fn Ledger.keeps_funds_of(self, earlier: Ledger) -> Bool {
+  every id, was in earlier.funds {
+    @funds.get(id) is some(now)
+      and now.owner == was.owner
+      and now.amount == was.amount
+      and now.start == was.start
+  }
+}
+
+pub fn Ledger.new() -> Ledger { Ledger {} }
+
+pub fn Ledger.receive(edit self, day: Date, holding: Holding) {
+  proved require holding.position.place != :refund
+
+  claim @keeps_funds_of(old self)
+  claim if fails { identical(self, old self) }
+
+  Holding { source, owner, position, amount } = holding
+  if @funds.has(source) { fail Refusal.name_taken(source) }
+  @total = @total.checked_add(amount) else fail Refusal.too_much_money
+  @funds[source] = Fund(source, owner, amount, day, position)
+  @arrivals.get_or_insert(position.place, Set()).add(source)
+}
+
+pub fn Ledger.transfer(edit self, day: Date, holding: Holding, to: Position) {
+  proved require fund.is_allowed(holding.position, to)
+
+  claim @keeps_funds_of(old self)
+
+  edit source = @funds.get(holding.source) else panic("a holding comes from this ledger")
+  source.record(Movement { day, amount: holding.amount, from: holding.position, to })
+  @arrivals.get_or_insert(to.place, Set()).add(holding.source)
+}
+
+pub fn Ledger.holdings(self, place: Place) -> List<Holding> {
+  var found = List<Holding>()
+  sources = @arrivals.get(place) else return found
+  for source in sources {
+    held = @funds.get(source) else panic("funds are never removed")
+    for position, amount in held.balances {
+      if position.place == place {
+        found.push(Holding { source, owner: held.owner, position, amount })
+      }
+    }
+  }
+
+  found
+}
+
+pub fn Ledger.balance(self, place: Place) -> Amount { total_of(@holdings(place)) }
+
+pub fn total_of(holdings: [Holding]) -> Amount { holdings.sum(holding => holding.amount) }
