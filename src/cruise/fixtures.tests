@@ -1,5 +1,10 @@
 import time { Date }
+import ./account { Account }
+import ./credit { Restrictions }
+import ./event { Event }
 import ./ladder { Ladder, Step }
+import ./money { PositiveAmount }
+import ./names { Name }
 
 // Tests count days from New Year's Day 2026, which is day 0.
 pub fn day(number: Int) -> Date { Date.from_day_number(20_454 + number) }
@@ -28,4 +33,43 @@ pub fn saver() -> Ladder {
       Step { days_before: 60, percent: 50 },
     ],
   }
+}
+
+pub fn book(
+  booking: Name,
+  sails: Int,
+  fare: PositiveAmount = 1000,
+  ladder: Name = "standard",
+  guest: Name = "Ann",
+) -> Event {
+  :book(event.Book { booking, guest, sails: day(sails), fare, ladder })
+}
+
+pub fn pay(id: Name, booking: Name, amount: PositiveAmount, payer: Name = "Ann") -> Event {
+  :pay(event.Pay { id, booking, payer, amount })
+}
+
+pub fn promotion(
+  id: Name,
+  amount: PositiveAmount,
+  expires: Int = 300,
+  restrictions: Restrictions = Restrictions {},
+) -> Event {
+  :promotion(event.Promotion { id, owner: "Ann", amount, expires: day(expires), restrictions })
+}
+
+pub fn redeem(credit: Name, booking: Name, amount: PositiveAmount) -> Event {
+  :redeem(event.Redeem { credit, booking, amount })
+}
+
+pub fn swap_guest(booking: Name, guest: Name) -> Event {
+  :swap_guest(event.SwapGuest { booking, guest })
+}
+
+// Ann has booked B1, a standard fare of 1,000 that sails on day 100. The events happen on day 0.
+pub fn booked(events: [Event]) -> Account {
+  var account = Account([standard(), saver()])
+  account.apply(day(0), book("B1", 100))
+  for each in events { account.apply(day(0), each) }
+  account
 }

@@ -1,0 +1,140 @@
+// An account holds the bookings, credits and money of one party of guests. Only `apply` changes it.
+import time { Date }
+import ./booking { Booking, Trip }
+import ./credit { Credit }
+import ./event { Book, Event, Pay, Promotion, Redeem, SwapGuest }
+import ./fund { Position }
+import ./ladder { Ladder }
+import ./ledger { Holding, Ledger }
+import ./money { Amount, PositiveAmount }
+import ./names { Name }
+import ./refusal { Refusal }
+
+pub type Account {
+  ladders: Map<Name, Ladder>,
+  last_day: Date? = none,
+  pub readonly bookings: Map<Name, Booking> = Map(),
+  pub readonly credits: Map<Name, Credit> = Map(),
+  pub readonly ledger: Ledger = Ledger(),
+}
+
+pub fn Account.new(ladders: [Ladder]) -> Account {
+  var by_name = Map<Name, Ladder>()
+  for ladder in ladders {
+    if by_name.has(ladder.name) { fail Refusal.name_taken(ladder.name) }
+    by_name[ladder.name] = ladder
+  }
+
+  Account { ladders: by_name }
+}
+
+// Events have to come in the order of their days.
+pub fn Account.apply(edit self, day: Date, event: Event) {
+  claim if fails { identical(self, old self) }
+  claim @ledger.keeps_funds_of(old @ledger)
+
+  // A credit's owner, expiry and restrictions never change.
+  claim every id, credit in old @credits { @credits.get(id) == credit }
+
+  if @last_day is some(last) and day < last { fail Refusal.out_of_order(last) }
+  match event {
+    :book(request) => @book(day, request)
+    :pay(request) => @pay(day, request)
+    :promotion(request) => @grant(day, request)
+    :redeem(request) => @redeem(day, request)
+    :swap_guest(request) => @swap_guest(day, request)
+  }
+
+  @last_day = day
+}
+
+pub fn Account.booking(self, id: Name) -> read Booking {
+  @bookings.get(id) else fail Refusal.unknown_booking(id)
+}
+
+pub fn Account.credit(self, id: Name) -> read Credit {
+  @credits.get(id) else fail Refusal.unknown_credit(id)
+}
+
+// Returns the part of a booking's fare that isn't paid.
+pub fn Account.amount_due(self, id: Name) -> Amount {
+  @booking(id).trip.fare - @ledger.balance(:booking(id))
+}
+
+fn Account.ladder(self, name: Name) -> read Ladder {
+  @ladders.get(name) else fail Refusal.unknown_ladder(name)
+}
+
+// Returns the credit that money on a booking came from, or none if it was paid directly.
+fn Account.credit_behind(self, holding: Holding) -> read Credit? {
+  @credits.get(try holding.position.via) else panic("credits are never removed")
+}
+
+fn Account.check_payable(self, day: Date, id: Name, amount: PositiveAmount) {
+  @booking(id).check_active(day)
+  due = @amount_due(id)
+  if amount > due { fail Refusal.overpaid(due) }
+}
+
+fn Account.check_credits_allow(self, id: Name, guest: Name, trip: Trip) {
+  for holding in @ledger.holdings(:booking(id)) {
+    if @credit_behind(holding) is some(credit) { credit.check_allows(guest, trip) }
+  }
+}
+
+fn Account.book(edit self, day: Date, request: Book) {
+  if @bookings.has(request.booking) { fail Refusal.name_taken(request.booking) }
+  trip = Trip { sails: request.sails, fare: request.fare, ladder: @ladder(request.ladder) }
+  trip.check_not_sailed(day)
+  @bookings[request.booking] = Booking(request.guest, trip)
+}
+
+fn Account.pay(edit self, day: Date, request: Pay) {
+  Pay { id, booking, payer, amount } = request
+  @check_payable(day, booking, amount)
+  position = Position { place: :booking(booking), kind: :refundable }
+  @ledger.receive(day, Holding { source: id, owner: payer, position, amount })
+}
+
+fn Account.grant(edit self, day: Date, request: Promotion) {
+  Promotion { id, owner, amount, expires, restrictions } = request
+  credit = Credit { id, owner, expires, restrictions }
+  if @credits.has(id) { fail Refusal.name_taken(id) }
+  if credit.is_expired(day) { fail Refusal.expired(id, expires) }
+  if restrictions.ladders is some(allowed) {
+    for name in allowed { _ = @ladder(name) }
+  }
+
+  position = Position { place: :credit(id), kind: :promotional }
+  @ledger.receive(day, Holding { source: id, owner, position, amount })
+  @credits[id] = credit
+}
+
+fn Account.redeem(edit self, day: Date, request: Redeem) {
+  @check_payable(day, request.booking, request.amount)
+  booking = @booking(request.booking)
+  credit = @credit(request.credit)
+  if credit.is_expired(day) { fail Refusal.expired(credit.id, credit.expires) }
+  credit.check_allows(booking.guest, booking.trip)
+
+  available = @ledger.balance(:credit(request.credit))
+  if request.amount > available { fail Refusal.not_enough_credit(credit.id, available) }
+
+  // Refundable money is spent last, so that what stays in the credit can still be cashed out.
+  holdings = @ledger.holdings(:credit(request.credit))
+  var needed: Amount = request.amount
+  for holding in holdings.sorted_by(each => each.position.kind == :refundable) {
+    if needed == 0 { break }
+    amount = min(needed, holding.amount)
+    to = Position { ..holding.position, place: :booking(request.booking), via: request.credit }
+    @ledger.transfer(day, Holding { ..holding, amount }, to)
+    needed -= amount
+  }
+}
+
+fn Account.swap_guest(edit self, day: Date, request: SwapGuest) {
+  booking = @booking(request.booking)
+  booking.check_active(day)
+  @check_credits_allow(request.booking, request.guest, booking.trip)
+  @bookings[request.booking].swap_guest(request.guest)
+}

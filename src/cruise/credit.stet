@@ -1,0 +1,32 @@
+// The terms of a future cruise credit. Its money is in the ledger.
+import time { Date }
+import ./booking { Trip }
+import ./names { Name }
+import ./refusal { Refusal }
+
+pub data Restrictions {
+  transferable: Bool = false,  // It may pay for a guest other than its owner.
+  sail_by: Date? = none,
+  ladders: List<Name>? = none,  // It only pays for fares on these ladders. With none, any will do.
+}
+
+pub data Credit {
+  id: Name,
+  owner: Name,
+  expires: Date,  // The last day on which it can be put on a booking.
+  restrictions: Restrictions,
+}
+
+pub fn Credit.is_expired(self, day: Date) -> Bool { @expires < day }
+
+// The restrictions go on applying for as long as the credit's money is on a booking.
+pub fn Credit.check_allows(self, guest: Name, trip: Trip) {
+  if guest != @owner and not @restrictions.transferable { fail Refusal.wrong_guest(@id, @owner) }
+  if @restrictions.sail_by is some(last) and trip.sails > last {
+    fail Refusal.sails_too_late(@id, last)
+  }
+
+  if @restrictions.ladders is some(allowed) and not allowed.has(trip.ladder.name) {
+    fail Refusal.wrong_ladder(@id, trip.ladder.name)
+  }
+}

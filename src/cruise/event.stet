@@ -1,0 +1,29 @@
+// The things that can happen in a history.
+import time { Date }
+import ./credit { Restrictions }
+import ./money { PositiveAmount }
+import ./names { Name }
+
+pub type Event =
+  | book(Book)
+  | pay(Pay)
+  | promotion(Promotion)
+  | redeem(Redeem)
+  | swap_guest(SwapGuest)
+
+pub data Book { booking: Name, guest: Name, sails: Date, fare: PositiveAmount, ladder: Name }
+pub data Pay { id: Name, booking: Name, payer: Name, amount: PositiveAmount }
+
+// The line gives a credit that nobody paid for.
+pub data Promotion {
+  id: Name,
+  owner: Name,
+  amount: PositiveAmount,
+  expires: Date,
+  restrictions: Restrictions = Restrictions {},
+}
+
+// Puts money from a credit on a booking.
+pub data Redeem { credit: Name, booking: Name, amount: PositiveAmount }
+
+pub data SwapGuest { booking: Name, guest: Name }
