@@ -1,0 +1,108 @@
+// The rules for money that leaves a booking: which money goes, and in what form.
+import time { Date }
+import ./booking { Booking }
+import ./credit { Credit, Restrictions }
+import ./fund { Kind }
+import ./ledger { Holding }
+import ./money { Amount }
+
+// A credit that would last past the end of the calendar lasts until this day.
+const end_of_calendar = Date { year: 9999, month: 12, day: 31 }
+
+// Money on a booking, and the credit that it came from unless it was paid directly.
+pub data Stake { holding: Holding, origin: Credit? }
+
+pub data Share { stake: Stake, kept: Amount, charged: Amount, returned: Amount }
+pub type Form = cash | same_credit(Credit) | new_credit(expires: Date, restrictions: Restrictions)
+
+// Fares and penalties use money in this order. Promotions come last, since any use of one while
+// paid money is handed back would trade the promotion for that money.
+table turn(kind: Kind) -> Int {
+  :non_refundable or :locked => 0
+  :refundable                => 1
+  :promotional               => 2
+}
+
+fn Stake.kind(self) -> Kind { @holding.position.kind }
+
+spec fn Stake.is_paid(self) -> Bool { @kind() != :promotional }
+
+// Within a turn, what expires soonest goes first, and then what reached the booking first.
+fn in_turn(stakes: [Stake]) -> List<Stake> {
+  claim is_permutation(result, stakes)
+  claim every at in 1..result.size { result[at - 1].is_paid() or not result[at].is_paid() }
+
+  stakes.sorted_by(stake => (turn(stake.kind()), stake.origin?.expires else end_of_calendar))
+}
+
+// Keeps up to `keep` on the booking, takes up to `charge` as a penalty, and returns the rest.
+pub fn divide(stakes: [Stake], keep: Amount, charge: Amount) -> List<Share> {
+  spec held = stakes.sum(stake => stake.holding.amount)
+  spec paid = stakes.sum(stake => if stake.is_paid() { stake.holding.amount } else { 0 })
+
+  claim every share in result {
+    share.kept + share.charged + share.returned == share.stake.holding.amount
+  }
+
+  claim result.sum(share => share.kept) == min(keep, held)
+  claim result.sum(share => share.charged) == min(charge, max(held - keep, 0))
+  claim result.sum(share => share.returned) == max(held - keep - charge, 0)
+
+  // Promotions make no difference to how much paid money comes back.
+  claim result.sum(share => if share.stake.is_paid() { share.returned } else { 0 })
+    == max(paid - keep - charge, 0)
+
+  ordered = in_turn(stakes)
+  var shares = List<Share>(), to_keep = keep, to_charge = charge
+  for at, stake in ordered {
+    spec seen = ordered[..at].sum(each => each.holding.amount)
+    spec paid_seen = ordered[..at].sum(each => if each.is_paid() { each.holding.amount } else { 0 })
+
+    invariant seen >= 0 and to_keep == max(keep - seen, 0)
+    invariant to_charge == max(charge - max(seen - keep, 0), 0)
+    invariant shares.sum(share => share.kept) == keep - to_keep
+    invariant shares.sum(share => share.charged) == charge - to_charge
+    invariant shares.sum(share => share.returned) == max(seen - keep - charge, 0)
+    invariant if at == 0 or ordered[at - 1].is_paid() { paid_seen == seen }
+    invariant shares.sum(share => if share.stake.is_paid() { share.returned } else { 0 })
+      == max(paid_seen - keep - charge, 0)
+
+    amount = stake.holding.amount
+    kept = min(amount, to_keep)
+    charged = min(amount - kept, to_charge)
+    shares.push(Share { stake, kept, charged, returned: amount - kept - charged })
+    to_keep -= kept
+    to_charge -= charged
+  }
+
+  shares
+}
+
+// Says how a stake comes back from a booking. With `as_credit`, the guest prefers credit to cash.
+pub fn Stake.form(self, booking: Booking, day: Date, as_credit: Bool) -> Form {
+  claim if result is :cash { @kind() == :refundable }
+  claim if @kind() == :refundable and not as_credit { result is :cash }
+
+  // Rebooking never sheds a restriction, and only the line's cancellation gives more time.
+  claim if result is :same_credit(credit) { @origin == credit }
+  claim if result is :new_credit(expires, restrictions) and @origin is some(origin) {
+    booking.status == :canceled_by_line
+      and @kind() != :promotional
+      and restrictions == origin.restrictions
+      and expires > origin.expires
+  }
+
+  is_refundable = @kind() == :refundable
+  if is_refundable and not as_credit { return :cash }
+
+  ladder = booking.trip.ladder
+  expires = day.plus_months(ladder.credit_months) else end_of_calendar
+  origin = @origin
+    else return :new_credit(expires, Restrictions { transferable: ladder.credit_transferable })
+
+  if booking.status == :canceled_by_line and @kind() != :promotional and origin.expires < expires {
+    return :new_credit(expires, origin.restrictions)
+  }
+
+  if is_refundable and origin.is_expired(day) { :cash } else { :same_credit(origin) }
+}

@@ -1,0 +1,60 @@
+import ./booking { Trip }
+import ./fixtures { day, saver }
+import ./fund { Position }
+
+fn credit_until(expires: Int) -> Credit {
+  Credit {
+    id: "C",
+    owner: "Ann",
+    expires: day(expires),
+    restrictions: Restrictions { sail_by: day(500) },
+  }
+}
+
+fn hundred(kind: Kind, origin: Credit? = none) -> Stake {
+  position = Position { place: :booking("B1"), kind, via: origin?.id }
+  Stake { holding: Holding { source: "P1", owner: "Ann", position, amount: 100 }, origin }
+}
+
+fn saver_booking() -> Booking {
+  Booking("Ann", Trip { sails: day(100), fare: 1000, ladder: saver() })
+}
+
+test "money that expires soonest is used first, and promotions last" {
+  gift = hundred(:promotional, credit_until(1))
+  cash = hundred(:refundable)
+  late = hundred(:non_refundable, credit_until(20))
+  soon = hundred(:non_refundable, credit_until(10))
+  expect divide([gift, cash, late, soon], 130, 90) == [
+    Share { stake: soon, kept: 100, charged: 0, returned: 0 },
+    Share { stake: late, kept: 30, charged: 70, returned: 0 },
+    Share { stake: cash, kept: 0, charged: 20, returned: 80 },
+    Share { stake: gift, kept: 0, charged: 0, returned: 100 },
+  ]
+}
+
+test "a new credit takes its terms from the ladder" {
+  terms = Restrictions { transferable: true }
+  expect hundred(:locked).form(saver_booking(), day(0), false) == :new_credit(day(90), terms)
+  expect hundred(:refundable).form(saver_booking(), day(0), true) == :new_credit(day(90), terms)
+  expect hundred(:locked).form(saver_booking(), end_of_calendar, false)
+    == :new_credit(end_of_calendar, terms)
+}
+
+test "money goes back to its expired credit, unless it's refundable" {
+  lapsed = credit_until(5)
+  stake = hundred(each(:promotional, :non_refundable, :locked), lapsed)
+  expect stake.form(saver_booking(), day(6), true) == :same_credit(lapsed)
+  expect hundred(:refundable, lapsed).form(saver_booking(), day(5), true) == :same_credit(lapsed)
+  expect hundred(:refundable, lapsed).form(saver_booking(), day(6), true) == :cash
+}
+
+test "the line's cancellation gives paid money more time, and never less" {
+  var dropped = saver_booking()
+  dropped.cancel_by_line()
+  (short, long) = (credit_until(5), credit_until(91))
+  expect hundred(:non_refundable, short).form(dropped, day(0), false)
+    == :new_credit(day(90), short.restrictions)
+  expect hundred(:non_refundable, long).form(dropped, day(0), false) == :same_credit(long)
+  expect hundred(:promotional, short).form(dropped, day(0), false) == :same_credit(short)
+}
