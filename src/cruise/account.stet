@@ -1,14 +1,18 @@
 // An account holds the bookings, credits and money of one party of guests. Only `apply` changes it.
+part payouts
+
 import time { Date }
 import ./booking { Booking, Trip }
 import ./credit { Credit }
-import ./event { Book, Event, Pay, Promotion, Redeem, SwapGuest }
-import ./fund { Position }
+import ./event { Book, Cancel, CashOut, Event, Pay, Promotion, Redeem, SwapGuest }
+import ./fund { Place, Position }
 import ./ladder { Ladder }
 import ./ledger { Holding, Ledger }
 import ./money { Amount, PositiveAmount }
 import ./names { Name }
+import ./receipt { Line, Receipt }
 import ./refusal { Refusal }
+import ./settlement { Stake }
 
 pub type Account {
   ladders: Map<Name, Ladder>,
@@ -28,8 +32,9 @@ pub fn Account.new(ladders: [Ladder]) -> Account {
   Account { ladders: by_name }
 }
 
-// Events have to come in the order of their days.
-pub fn Account.apply(edit self, day: Date, event: Event) {
+// Events have to come in the order of their days. The receipt is empty unless money was given back
+// or a penalty was charged.
+pub fn Account.apply(edit self, day: Date, event: Event) -> Receipt {
   claim if fails { identical(self, old self) }
   claim @ledger.keeps_funds_of(old @ledger)
 
@@ -37,15 +42,19 @@ pub fn Account.apply(edit self, day: Date, event: Event) {
   claim every id, credit in old @credits { @credits.get(id) == credit }
 
   if @last_day is some(last) and day < last { fail Refusal.out_of_order(last) }
+  var receipt = Receipt {}
   match event {
     :book(request) => @book(day, request)
     :pay(request) => @pay(day, request)
     :promotion(request) => @grant(day, request)
     :redeem(request) => @redeem(day, request)
     :swap_guest(request) => @swap_guest(day, request)
+    :cancel(request) => receipt = @cancel(day, request)
+    :cash_out(request) => receipt = @cash_out(day, request)
   }
 
   @last_day = day
+  receipt
 }
 
 pub fn Account.booking(self, id: Name) -> read Booking {
@@ -59,6 +68,14 @@ pub fn Account.credit(self, id: Name) -> read Credit {
 // Returns the part of a booking's fare that isn't paid.
 pub fn Account.amount_due(self, id: Name) -> Amount {
   @booking(id).trip.fare - @ledger.balance(:booking(id))
+}
+
+pub fn Account.refundable(self, place: Place) -> List<Holding> {
+  claim every holding in result {
+    holding.position.place == place and holding.position.kind == :refundable
+  }
+
+  @ledger.holdings(place).filter(holding => holding.position.kind == :refundable)
 }
 
 fn Account.ladder(self, name: Name) -> read Ladder {

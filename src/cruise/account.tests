@@ -1,5 +1,8 @@
 import ./credit { Restrictions }
-import ./fixtures { book, booked, day, pay, promotion, redeem, standard, swap_guest }
+import ./fixtures {
+  book, booked, cancel, cash_out, day, pay, promotion, redeem, standard, swap_guest,
+}
+import ./receipt { Totals }
 
 test "payments and credit pay down a fare, and no further" {
   var account = booked([pay("P1", "B1", 600), promotion("GIFT", 500), redeem("GIFT", "B1", 300)])
@@ -23,7 +26,7 @@ test "names have to be known, and can't be used twice" {
 
 test "nothing happens in the past" {
   var account = booked([])
-  account.apply(day(5), pay("P1", "B1", 1))
+  _ = account.apply(day(5), pay("P1", "B1", 1))
   expect account.apply(day(4), pay("P2", "B1", 1)) fails :out_of_order(_)
   expect account.apply(day(5), book("B2", 4)) fails :sailed(_)
   expect account.apply(day(5), promotion("GIFT", 1, expires: 4)) fails :expired("GIFT", _)
@@ -32,7 +35,7 @@ test "nothing happens in the past" {
 
 test "a credit can be spent once, through its last day" {
   var account = booked([promotion("GIFT", 100, expires: 5)])
-  account.apply(day(5), redeem("GIFT", "B1", 60))
+  _ = account.apply(day(5), redeem("GIFT", "B1", 60))
   expect account.apply(day(5), redeem("GIFT", "B1", 40.01)) fails :not_enough_credit("GIFT", _)
   expect account.apply(day(6), redeem("GIFT", "B1", 40)) fails :expired("GIFT", _)
 }
@@ -47,7 +50,7 @@ test "a credit only pays for what its restrictions allow" {
   expect account.apply(day(0), redeem("GIFT", "late", 1)) fails :sails_too_late("GIFT", _)
   expect account.apply(day(0), redeem("GIFT", "cheap", 1)) fails :wrong_ladder("GIFT", "saver")
   expect account.apply(day(0), redeem("GIFT", "other", 1)) fails :wrong_guest("GIFT", "Ann")
-  account.apply(day(0), redeem("GIFT", "B1", 1))
+  _ = account.apply(day(0), redeem("GIFT", "B1", 1))
   expect account.apply(day(0), swap_guest("B1", "Bo")) fails :wrong_guest("GIFT", "Ann")
 }
 
@@ -60,4 +63,69 @@ test "a swap changes the guest, and not who owns the money" {
   ])
   expect account.booking("B1").guest == "Bo"
   expect account.ledger.holdings(:booking("B1")).map(holding => holding.owner) == ["Ann", "Ann"]
+}
+
+test "a cancellation follows the ladder" {
+  (on, expected) = each(
+    (9, Totals { cash: 1000 }),
+    (10, Totals { cash: 750, penalty: 250 }),
+    (70, Totals { credit: 250, penalty: 750 }),
+    (100, Totals { penalty: 1000 }),
+  )
+  var account = booked([pay("P1", "B1", 1000)])
+  expect account.apply(day(on), cancel("B1")).totals() == expected
+  expect account.apply(day(on), cancel("B1")) fails :already_canceled
+}
+
+test "a penalty never costs more than the booking holds" {
+  var account = booked([pay("P1", "B1", 200)])
+  expect account.apply(day(40), cancel("B1")).totals() == Totals { penalty: 200 }
+}
+
+test "a promotion can't be cashed out, or pay a penalty in place of cash" {
+  var account = booked([promotion("GIFT", 400), redeem("GIFT", "B1", 400), pay("P1", "B1", 600)])
+  expect account.apply(day(40), cancel("B1")).totals()
+    == Totals { cash: 100, credit: 400, penalty: 500 }
+  expect account.apply(day(40), cash_out("GIFT")) fails :nothing_refundable("GIFT")
+}
+
+test "each payer gets one credit, whoever the guest is by then" {
+  var account = booked([
+    pay("P1", "B1", 100),
+    pay("P2", "B1", 200, payer: "Bo"),
+    pay("P3", "B1", 400),
+    swap_guest("B1", "Cy"),
+    promotion("FCC-B1-1", 1),  // Its name has to be skipped.
+  ])
+  _ = account.apply(day(0), cancel("B1", as_credit: true))
+  (id, owner, balance) = each(("FCC-B1-2", "Ann", 50_000), ("FCC-B1-3", "Bo", 20_000))
+  expect account.credit(id).owner == owner
+  expect account.ledger.balance(:credit(id)).units == balance
+}
+
+test "refundable money stays so through three rebookings, and past its credit's expiry" {
+  var account = booked([pay("P1", "B1", 1000), cancel("B1", as_credit: true)])
+  for at, id in ["B2", "B3", "B4"] {
+    _ = account.apply(day(at * 50), book(id, 900))
+    _ = account.apply(day(at * 50), redeem("FCC-B1-1", id, 700))
+    _ = account.apply(day(at * 50), cancel(id, as_credit: id != "B4"))
+  }
+
+  expect account.ledger.balance(:refund) == 700
+  expect account.credits.values().map(credit => credit.expires) == [day(365)]
+  expect account.apply(day(366), cash_out("FCC-B1-1")).totals() == Totals { cash: 300 }
+}
+
+test "a refundable fare doesn't make a non-refundable credit into cash, or renew it" {
+  var account = booked([
+    book("S1", 100, ladder: "saver"),
+    pay("P1", "S1", 1000),
+    cancel("S1"),
+    book("B2", 900),
+    redeem("FCC-S1-1", "B2", 900),
+    pay("P2", "B2", 100),
+  ])
+  (on, expected) =
+    each((90, Totals { cash: 100, credit: 900 }), (91, Totals { cash: 100, expired: 900 }))
+  expect account.apply(day(on), cancel("B2")).totals() == expected
 }

@@ -10,6 +10,8 @@ pub type Event =
   | promotion(Promotion)
   | redeem(Redeem)
   | swap_guest(SwapGuest)
+  | cancel(Cancel)
+  | cash_out(CashOut)
 
 pub data Book { booking: Name, guest: Name, sails: Date, fare: PositiveAmount, ladder: Name }
 pub data Pay { id: Name, booking: Name, payer: Name, amount: PositiveAmount }
@@ -27,3 +29,9 @@ pub data Promotion {
 pub data Redeem { credit: Name, booking: Name, amount: PositiveAmount }
 
 pub data SwapGuest { booking: Name, guest: Name }
+
+// With `as_credit`, refundable money goes into a credit, where it stays refundable.
+pub data Cancel { booking: Name, as_credit: Bool = false }
+
+// Refunds all the refundable money in a credit, even if the credit has expired.
+pub data CashOut { credit: Name }

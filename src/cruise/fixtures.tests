@@ -66,10 +66,16 @@ pub fn swap_guest(booking: Name, guest: Name) -> Event {
   :swap_guest(event.SwapGuest { booking, guest })
 }
 
+pub fn cancel(booking: Name, as_credit: Bool = false) -> Event {
+  :cancel(event.Cancel { booking, as_credit })
+}
+
+pub fn cash_out(credit: Name) -> Event { :cash_out(event.CashOut { credit }) }
+
 // Ann has booked B1, a standard fare of 1,000 that sails on day 100. The events happen on day 0.
 pub fn booked(events: [Event]) -> Account {
   var account = Account([standard(), saver()])
-  account.apply(day(0), book("B1", 100))
-  for each in events { account.apply(day(0), each) }
+  _ = account.apply(day(0), book("B1", 100))
+  for each in events { _ = account.apply(day(0), each) }
   account
 }

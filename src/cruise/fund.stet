@@ -56,6 +56,11 @@ table may_become(from: Kind, to: Kind) -> Bool {
   _               | _                                         => false
 }
 
+// Once locked money has left its booking, nothing can make it refundable again.
+pub fn Kind.off_booking(self) -> Kind {
+  if self == :locked { :non_refundable } else { self }
+}
+
 pub spec fn is_allowed(from: Position, to: Position) -> Bool {
   may_become(from.kind, to.kind)
     and (to.place != :refund or (from.kind == :refundable and to.kind == :refundable))

@@ -58,6 +58,8 @@ pub fn Ledger.transfer(edit self, day: Date, holding: Holding, to: Position) {
 }
 
 pub fn Ledger.holdings(self, place: Place) -> List<Holding> {
+  claim every holding in result { holding.position.place == place }
+
   var found = List<Holding>()
   sources = @arrivals.get(place) else return found
   for source in sources {

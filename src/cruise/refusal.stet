@@ -19,6 +19,7 @@ pub type Refusal =
   | wrong_guest(credit: Name, owner: Name)
   | sails_too_late(credit: Name, last: Date)
   | wrong_ladder(credit: Name, ladder: Name)
+  | nothing_refundable(credit: Name)
 
 pub Refusal is Shown {
   fn text(self) -> Text {
@@ -38,6 +39,7 @@ pub Refusal is Shown {
       :wrong_guest(id, owner) => "credit {id} can only pay for {owner}"
       :sails_too_late(id, last) => "credit {id} is only good for sailings through {last}"
       :wrong_ladder(id, name) => "credit {id} isn't good for {name} fares"
+      :nothing_refundable(id) => "credit {id} holds no refundable money"
     }
   }
 }

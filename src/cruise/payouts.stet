@@ -1,0 +1,107 @@
+// The events that can give money back or charge a penalty.
+part of account
+
+fn Account.cancel(edit self, day: Date, request: Cancel) -> Receipt {
+  id = request.booking
+  booking = @booking(id)
+  booking.check_open(day)
+
+  receipt = @release(day, id, keep: 0, charge: booking.penalty(day), as_credit: request.as_credit)
+  @bookings[id].cancel(receipt.totals().penalty)
+  receipt
+}
+
+fn Account.cash_out(edit self, day: Date, request: CashOut) -> Receipt {
+  _ = @credit(request.credit)
+  refundable = @refundable(:credit(request.credit))
+  if refundable.is_empty() { fail Refusal.nothing_refundable(request.credit) }
+
+  for holding in refundable {
+    @ledger.transfer(day, holding, Position { place: :refund, kind: :refundable })
+  }
+
+  Receipt { lines: refundable.map(holding => Line { holding, outcome: :cash }) }
+}
+
+// Leaves up to `keep` on a booking, takes up to `charge` as a penalty, and gives the rest back.
+fn Account.release(
+  edit self,
+  day: Date,
+  id: Name,
+  keep: Amount,
+  charge: Amount,
+  as_credit: Bool,
+) -> Receipt {
+  claim every name, credit in old @credits { @credits.get(name) == credit }
+
+  booking = @bookings[id]
+  if booking.is_credit_only(day) { @lock(day, id) }
+
+  stakes = @ledger.holdings(:booking(id))
+    .map(holding => Stake { holding, origin: @credit_behind(holding) })
+  var lines = List<Line>(), issued = List<Credit>()
+  for share in settlement.divide(stakes, keep, charge) {
+    whole = share.stake.holding
+    kind = whole.position.kind.off_booking()
+    if share.charged > 0 {
+      holding = Holding { ..whole, amount: share.charged }
+      @ledger.transfer(day, holding, Position { place: :penalty(id), kind })
+      lines.push(Line { holding, outcome: :penalty })
+    }
+
+    if share.returned == 0 { continue }
+
+    holding = Holding { ..whole, amount: share.returned }
+    credit = match share.stake.form(booking, day, as_credit) {
+      :cash => {
+        @ledger.transfer(day, holding, Position { place: :refund, kind })
+        lines.push(Line { holding, outcome: :cash })
+        continue
+      }
+      :same_credit(origin) => origin
+      :new_credit(expires, restrictions) => {
+        @issue(
+          Credit { id: @next_credit_id(id), owner: holding.owner, expires, restrictions },
+          edit issued,
+        )
+      }
+    }
+
+    @ledger.transfer(day, holding, Position { place: :credit(credit.id), kind })
+    lines.push(Line {
+      holding,
+      outcome: if credit.is_expired(day) { :expired(credit) } else { :credit(credit) },
+    })
+  }
+
+  Receipt { lines }
+}
+
+// Issues a credit, unless this event has already issued one with the same owner and terms.
+fn Account.issue(edit self, credit: Credit, edit issued: List<Credit>) -> Credit {
+  if issued.first_where(each => each == Credit { ..credit, id: each.id }) is some(same) {
+    return same
+  }
+
+  @credits[credit.id] = credit
+  issued.push(credit)
+  credit
+}
+
+fn Account.next_credit_id(self, booking: Name) -> Name {
+  claim not @credits.has(result)
+
+  var number = 1
+  loop {
+    id = "FCC-{booking}-{number}"
+    if not @credits.has(id) { return id }
+    number += 1
+  }
+}
+
+// Marking the money, and not the booking, lets later payments on a later sailing be refundable.
+fn Account.lock(edit self, day: Date, id: Name) {
+  for holding in @refundable(:booking(id)) {
+    @ledger.transfer(day, holding, Position { ..holding.position, kind: :locked })
+  }
+}

@@ -1,0 +1,30 @@
+// What an event gave back to the guests, and what it cost them.
+import ./credit { Credit }
+import ./ledger { Holding }
+import ./money { Amount }
+
+pub type Outcome =
+  | cash
+  | credit(Credit)
+  | expired(Credit)  // It went back to a credit that can no longer be spent.
+  | penalty
+
+// The holding is the money as it was just before it left.
+pub data Line { holding: Holding, outcome: Outcome }
+
+pub data Receipt { lines: List<Line> = [] }
+pub data Totals { cash: Amount = 0, credit: Amount = 0, expired: Amount = 0, penalty: Amount = 0 }
+
+pub fn Receipt.totals(self) -> Totals {
+  var sums = Totals {}
+  for line in @lines {
+    match line.outcome {
+      :cash => sums.cash += line.holding.amount
+      :credit(_) => sums.credit += line.holding.amount
+      :expired(_) => sums.expired += line.holding.amount
+      :penalty => sums.penalty += line.holding.amount
+    }
+  }
+
+  sums
+}
