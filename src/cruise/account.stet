@@ -4,13 +4,13 @@ part payouts
 import time { Date }
 import ./booking { Booking, Trip }
 import ./credit { Credit }
-import ./event { Book, Cancel, CashOut, Event, Pay, Promotion, Redeem, SwapGuest }
+import ./event { Book, Cancel, CashOut, Event, LineCancel, Move, Pay, Promotion, Redeem, SwapGuest }
 import ./fund { Place, Position }
 import ./ladder { Ladder }
 import ./ledger { Holding, Ledger }
 import ./money { Amount, PositiveAmount }
 import ./names { Name }
-import ./receipt { Line, Receipt }
+import ./receipt { Line, Receipt, penalties }
 import ./refusal { Refusal }
 import ./settlement { Stake }
 
@@ -32,6 +32,14 @@ pub fn Account.new(ladders: [Ladder]) -> Account {
   Account { ladders: by_name }
 }
 
+spec fn cancels(event: Event, id: Name) -> Bool {
+  match event {
+    :cancel(request) => request.booking == id
+    :line_cancel(request) => request.booking == id
+    else => false
+  }
+}
+
 // Events have to come in the order of their days. The receipt is empty unless money was given back
 // or a penalty was charged.
 pub fn Account.apply(edit self, day: Date, event: Event) -> Receipt {
@@ -41,6 +49,11 @@ pub fn Account.apply(edit self, day: Date, event: Event) -> Receipt {
   // A credit's owner, expiry and restrictions never change.
   claim every id, credit in old @credits { @credits.get(id) == credit }
 
+  // Only a booking's own cancellation lowers its penalty, counting what's charged along the way.
+  claim every id, was in old @bookings {
+    cancels(event, id) or (@bookings.get(id) is some(now) and now.reached(day) >= was.reached(day))
+  }
+
   if @last_day is some(last) and day < last { fail Refusal.out_of_order(last) }
   var receipt = Receipt {}
   match event {
@@ -49,6 +62,8 @@ pub fn Account.apply(edit self, day: Date, event: Event) -> Receipt {
     :promotion(request) => @grant(day, request)
     :redeem(request) => @redeem(day, request)
     :swap_guest(request) => @swap_guest(day, request)
+    :move(request) => receipt = @move(day, request)
+    :line_cancel(request) => @cancel_by_line(day, request)
     :cancel(request) => receipt = @cancel(day, request)
     :cash_out(request) => receipt = @cash_out(day, request)
   }

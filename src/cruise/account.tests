@@ -1,6 +1,7 @@
 import ./credit { Restrictions }
 import ./fixtures {
-  book, booked, cancel, cash_out, day, pay, promotion, redeem, standard, swap_guest,
+  book, booked, cancel, cash_out, day, line_cancel, move, pay, promotion, redeem, standard,
+  swap_guest,
 }
 import ./receipt { Totals }
 
@@ -128,4 +129,86 @@ test "a refundable fare doesn't make a non-refundable credit into cash, or renew
   (on, expected) =
     each((90, Totals { cash: 100, credit: 900 }), (91, Totals { cash: 100, expired: 900 }))
   expect account.apply(day(on), cancel("B2")).totals() == expected
+}
+
+test "a penalty survives moves, a change of ladder and a guest swap" {
+  var account = booked([pay("P1", "B1", 1000)])
+  expect account.apply(day(40), move("B1", 400)) == Receipt {}
+  _ = account.apply(day(41), swap_guest("B1", "Bo"))
+  _ = account.apply(day(42), move("B1", 800, fare: 3000, ladder: "saver"))
+  expect account.amount_due("B1") == 2000
+  expect account.apply(day(43), cancel("B1")).totals() == Totals { credit: 500, penalty: 500 }
+}
+
+test "a cheap sailing is no way around a penalty" {
+  var account = booked([pay("P1", "B1", 1000)])
+  expect account.apply(day(40), move("B1", 400, fare: 1)).totals()
+    == Totals { cash: 500, penalty: 499 }
+  expect account.apply(day(40), cancel("B1")).totals() == Totals { penalty: 1 }
+}
+
+test "a penalty that a deposit doesn't cover travels in full" {
+  var account = booked([pay("P1", "B1", 200)])
+  expect account.apply(day(40), move("B1", 400, fare: 50)).totals() == Totals { penalty: 150 }
+  _ = account.apply(day(40), move("B1", 400, fare: 1000))
+  _ = account.apply(day(40), pay("P2", "B1", 950))
+  expect account.apply(day(40), cancel("B1")).totals() == Totals { cash: 650, penalty: 350 }
+}
+
+test "a cheaper fare gives back the promotion before any cash" {
+  var account = booked([promotion("GIFT", 400), redeem("GIFT", "B1", 400), pay("P1", "B1", 600)])
+  expect account.apply(day(0), move("B1", 400, fare: 550)).totals()
+    == Totals { cash: 50, credit: 400 }
+}
+
+test "a move doesn't shed a credit's restrictions, or go into the past" {
+  terms = Restrictions { sail_by: day(200), ladders: ["standard"] }
+  var account = booked([promotion("GIFT", 1, restrictions: terms), redeem("GIFT", "B1", 1)])
+  expect account.apply(day(5), move("B1", 201)) fails :sails_too_late("GIFT", _)
+  expect account.apply(day(5), move("B1", 200, ladder: "saver")) fails :wrong_ladder("GIFT", _)
+  expect account.apply(day(5), move("B1", 4)) fails :sailed(_)
+}
+
+// Ann pays 900, moves when the penalty is 750 and the rest is credit only, and then pays 100 more.
+fn moved_late() -> Account {
+  var account = booked([pay("P1", "B1", 900)])
+  _ = account.apply(day(70), move("B1", 400))
+  _ = account.apply(day(70), pay("P2", "B1", 100))
+  account
+}
+
+test "a move doesn't make money refundable again, but a later payment is" {
+  var account = moved_late()
+  expect account.apply(day(71), cancel("B1")).totals()
+    == Totals { cash: 100, credit: 150, penalty: 750 }
+}
+
+test "a mixed credit spends its refundable money last, and cashes out only that" {
+  var account = moved_late()
+  _ = account.apply(day(71), cancel("B1", as_credit: true))
+  _ = account.apply(day(71), book("B2", 400))
+  _ = account.apply(day(71), redeem("FCC-B1-1", "B2", 120))
+  expect account.apply(day(71), cash_out("FCC-B1-1")).totals() == Totals { cash: 100 }
+  expect account.ledger.balance(:credit("FCC-B1-1")) == 30
+}
+
+test "when the line cancels, the guest can cancel or move for free, even after the sailing" {
+  var account = moved_late()
+  _ = account.apply(day(399), line_cancel("B1"))
+  if each(false, true) { _ = account.apply(day(450), move("B1", 900)) }
+  expect account.apply(day(450), cancel("B1")).totals() == Totals { cash: 1000 }
+}
+
+test "the line's cancellation doesn't make cash of a promotion or an earlier credit" {
+  var account = booked([
+    book("S1", 100, ladder: "saver"),
+    pay("P1", "S1", 500),
+    cancel("S1"),
+    promotion("GIFT", 200),
+    redeem("FCC-S1-1", "B1", 400),
+    redeem("GIFT", "B1", 200),
+  ])
+  _ = account.apply(day(95), line_cancel("B1"))
+  expect account.apply(day(95), cancel("B1")).totals() == Totals { credit: 600 }
+  expect account.credit("FCC-B1-1").expires == day(460)
 }

@@ -10,12 +10,16 @@ pub data Trip { sails: Date, fare: PositiveAmount, ladder: Ladder }
 // After the line cancels, the money stays on the booking until the guest moves or cancels.
 pub type Status = active | canceled_by_line | canceled
 
+// A sailing that the booking was moved from, as it stood on that day.
+pub data PastSailing { sails: Date, left_on: Date, status: Status, penalty: Amount }
+
 pub type Booking {
   pub readonly guest: Name,
   pub readonly trip: Trip,
   pub readonly status: Status = :active,
   pub readonly carried: Amount = 0,  // Reached on earlier sailings, and not charged yet.
   pub readonly charged: Amount = 0,  // Already taken from the booking's money.
+  pub readonly moves: List<PastSailing> = [],
 }
 
 pub fn Trip.check_not_sailed(self, day: Date) {
@@ -29,6 +33,9 @@ pub fn Booking.penalty(self, day: Date) -> Amount {
   if @status != :active { return 0 }
   max(@carried, @trip.ladder.penalty(@trip.fare, time.days_between(day, @trip.sails)))
 }
+
+// The whole penalty that the booking has reached, whether or not it has been charged.
+pub spec fn Booking.reached(self, day: Date) -> Money { @charged + @penalty(day) }
 
 pub fn Booking.is_credit_only(self, day: Date) -> Bool {
   @status == :active and @trip.ladder.is_credit_only(time.days_between(day, @trip.sails))
@@ -57,9 +64,16 @@ pub fn Booking.check_active(self, day: Date) {
 
 // `charge` is the part of the penalty that's paid now. The rest travels to the new trip.
 pub fn Booking.move(edit self, day: Date, take trip: Trip, charge: Amount) {
-  require charge <= @penalty(day)
+  proved require charge <= @penalty(day)
 
-  claim @charged + @carried == (old self).charged + (old self).penalty(day)
+  claim @charged + @carried == (old self).reached(day)
+
+  @moves.push(PastSailing {
+    sails: @trip.sails,
+    left_on: day,
+    status: @status,
+    penalty: @penalty(day),
+  })
 
   @carried = @penalty(day) - charge
   @charged += charge

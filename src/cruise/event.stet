@@ -10,6 +10,8 @@ pub type Event =
   | promotion(Promotion)
   | redeem(Redeem)
   | swap_guest(SwapGuest)
+  | move(Move)
+  | line_cancel(LineCancel)
   | cancel(Cancel)
   | cash_out(CashOut)
 
@@ -29,6 +31,12 @@ pub data Promotion {
 pub data Redeem { credit: Name, booking: Name, amount: PositiveAmount }
 
 pub data SwapGuest { booking: Name, guest: Name }
+
+// Changes a booking's sailing. The fare and the ladder stay the same unless they're given.
+pub data Move { booking: Name, sails: Date, fare: PositiveAmount? = none, ladder: Name? = none }
+
+// The line cancels the trip. The guest can then move or cancel with no penalty, at any time.
+pub data LineCancel { booking: Name }
 
 // With `as_credit`, refundable money goes into a credit, where it stays refundable.
 pub data Cancel { booking: Name, as_credit: Bool = false }

@@ -66,6 +66,17 @@ pub fn swap_guest(booking: Name, guest: Name) -> Event {
   :swap_guest(event.SwapGuest { booking, guest })
 }
 
+pub fn move(
+  booking: Name,
+  sails: Int,
+  fare: PositiveAmount? = none,
+  ladder: Name? = none,
+) -> Event {
+  :move(event.Move { booking, sails: day(sails), fare, ladder })
+}
+
+pub fn line_cancel(booking: Name) -> Event { :line_cancel(event.LineCancel { booking }) }
+
 pub fn cancel(booking: Name, as_credit: Bool = false) -> Event {
   :cancel(event.Cancel { booking, as_credit })
 }

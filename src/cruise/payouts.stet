@@ -1,4 +1,4 @@
-// The events that can give money back or charge a penalty.
+// The events that can give money back, or charge or forgive a penalty.
 part of account
 
 fn Account.cancel(edit self, day: Date, request: Cancel) -> Receipt {
@@ -9,6 +9,39 @@ fn Account.cancel(edit self, day: Date, request: Cancel) -> Receipt {
   receipt = @release(day, id, keep: 0, charge: booking.penalty(day), as_credit: request.as_credit)
   @bookings[id].cancel(receipt.totals().penalty)
   receipt
+}
+
+fn Account.move(edit self, day: Date, request: Move) -> Receipt {
+  id = request.booking
+  booking = @booking(id)
+  booking.check_open(day)
+
+  fare = request.fare else booking.trip.fare
+  trip = Trip {
+    sails: request.sails,
+    fare,
+    ladder: @ladder(request.ladder else booking.trip.ladder.name),
+  }
+
+  trip.check_not_sailed(day)
+  @check_credits_allow(id, booking.guest, trip)
+
+  // A cheap fare can't hold a large penalty, so the part that doesn't fit is charged right away.
+  charge = max(booking.penalty(day) - fare, 0)
+  receipt = @release(day, id, keep: fare, charge: charge, as_credit: false)
+  @bookings[id].move(day, trip, receipt.totals().penalty)
+  receipt
+}
+
+fn Account.cancel_by_line(edit self, day: Date, request: LineCancel) {
+  id = request.booking
+  @booking(id).check_active(day)
+  @bookings[id].cancel_by_line()
+  for holding in @ledger.holdings(:booking(id)) {
+    if holding.position.kind == :locked {
+      @ledger.transfer(day, holding, Position { ..holding.position, kind: :refundable })
+    }
+  }
 }
 
 fn Account.cash_out(edit self, day: Date, request: CashOut) -> Receipt {
@@ -32,6 +65,7 @@ fn Account.release(
   charge: Amount,
   as_credit: Bool,
 ) -> Receipt {
+  claim penalties(result.lines) <= charge
   claim every name, credit in old @credits { @credits.get(name) == credit }
 
   booking = @bookings[id]
@@ -39,8 +73,11 @@ fn Account.release(
 
   stakes = @ledger.holdings(:booking(id))
     .map(holding => Stake { holding, origin: @credit_behind(holding) })
+  shares = settlement.divide(stakes, keep, charge)
   var lines = List<Line>(), issued = List<Credit>()
-  for share in settlement.divide(stakes, keep, charge) {
+  for at, share in shares {
+    invariant penalties(lines) == shares[..at].sum(each => each.charged)
+
     whole = share.stake.holding
     kind = whole.position.kind.off_booking()
     if share.charged > 0 {

@@ -1,7 +1,7 @@
 // What an event gave back to the guests, and what it cost them.
 import ./credit { Credit }
 import ./ledger { Holding }
-import ./money { Amount }
+import ./money { Amount, Money }
 
 pub type Outcome =
   | cash
@@ -15,7 +15,13 @@ pub data Line { holding: Holding, outcome: Outcome }
 pub data Receipt { lines: List<Line> = [] }
 pub data Totals { cash: Amount = 0, credit: Amount = 0, expired: Amount = 0, penalty: Amount = 0 }
 
+pub spec fn penalties(lines: [Line]) -> Money {
+  lines.sum(line => if line.outcome is :penalty { line.holding.amount } else { 0 })
+}
+
 pub fn Receipt.totals(self) -> Totals {
+  claim result.penalty == penalties(@lines)
+
   var sums = Totals {}
   for line in @lines {
     match line.outcome {
