@@ -1,9 +1,10 @@
+import random
 import time { Date }
 import ./account { Account }
 import ./credit { Restrictions }
 import ./event { Event }
 import ./ladder { Ladder, Step }
-import ./money { PositiveAmount }
+import ./money { Money, PositiveAmount }
 import ./names { Name }
 
 // Tests count days from New Year's Day 2026, which is day 0.
@@ -89,4 +90,36 @@ pub fn booked(events: [Event]) -> Account {
   _ = account.apply(day(0), book("B1", 100))
   for each in events { _ = account.apply(day(0), each) }
   account
+}
+
+// Makes up an event that the account is likely to accept.
+pub fn random_event(edit rng: random.Rng, account: Account, today: Int) -> Event {
+  person = rng.choice(["Ann", "Ann", "Bo"]) else panic("there are people")
+  ladder_name = rng.choice(["standard", "standard", "saver"]) else panic("there are ladders")
+  amount = Money.units((1 + rng.below(6)) * 10_000 - rng.below(2))
+  fare = amount * (1 + rng.below(5))
+  later = today + rng.below(200)
+  id = "N{account.bookings.size + account.ledger.funds.size}"
+
+  open = account.bookings.keys().filter(name => {
+    candidate = account.bookings[name]
+    candidate.status == :canceled_by_line
+      or (candidate.status == :active and candidate.trip.sails >= day(today))
+  })
+
+  booking = rng.choice(open) else return book(id, later, fare, ladder_name, person)
+  credit = rng.choice(account.credits.keys()) else return promotion(id, amount, later)
+  balance = account.ledger.balance(:credit(credit))
+
+  match rng.below(20) {
+    0 => book(id, later, fare, ladder_name, person)
+    1..=5 => pay(id, booking, amount, person)
+    6 => promotion(id, amount, later, Restrictions { transferable: true, sail_by: day(later + 90) })
+    7..=12 => redeem(credit, booking, if 0 < balance < amount { balance } else { amount })
+    13 => swap_guest(booking, person)
+    14 | 15 => move(booking, later, fare, ladder_name)
+    16 => line_cancel(booking)
+    17 | 18 => cancel(booking, as_credit: rng.below(2) == 0)
+    else => cash_out(credit)
+  }
 }
