@@ -98,7 +98,7 @@ fn Account.ladder(self, name: Name) -> read Ladder {
 }
 
 // Returns the credit that money on a booking came from, or none if it was paid directly.
-fn Account.credit_behind(self, holding: Holding) -> read Credit? {
+pub fn Account.credit_behind(self, holding: Holding) -> read Credit? {
   @credits.get(try holding.position.via) else panic("credits are never removed")
 }
 
