@@ -1,4 +1,5 @@
 // The things that can happen in a history.
+import json { Json }
 import time { Date }
 import ./credit { Restrictions }
 import ./money { PositiveAmount }
@@ -14,6 +15,8 @@ pub type Event =
   | line_cancel(LineCancel)
   | cancel(Cancel)
   | cash_out(CashOut)
+
+pub Event is Json { tag = :member("event") }
 
 pub data Book { booking: Name, guest: Name, sails: Date, fare: PositiveAmount, ladder: Name }
 pub data Pay { id: Name, booking: Name, payer: Name, amount: PositiveAmount }
