@@ -54,7 +54,7 @@ pub fn Account.apply(edit self, day: Date, event: Event) -> Receipt {
     cancels(event, id) or (@bookings.get(id) is some(now) and now.reached(day) >= was.reached(day))
   }
 
-  if @last_day is some(last) and day < last { fail Refusal.out_of_order(last) }
+  @check_not_past(day)
   var receipt = Receipt {}
   match event {
     :book(request) => @book(day, request)
@@ -70,6 +70,10 @@ pub fn Account.apply(edit self, day: Date, event: Event) -> Receipt {
 
   @last_day = day
   receipt
+}
+
+pub fn Account.check_not_past(self, day: Date) {
+  if @last_day is some(last) and day < last { fail Refusal.out_of_order(last) }
 }
 
 pub fn Account.booking(self, id: Name) -> read Booking {

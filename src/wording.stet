@@ -1,0 +1,30 @@
+// Phrases and tables that the command's reports share.
+import time { Date }
+import unicode
+import ./cruise/credit { Credit }
+import ./cruise/fund { Kind }
+
+pub table kind_name(kind: Kind) -> Str {
+  :refundable     => "refundable"
+  :locked         => "no longer refundable"
+  :non_refundable => "non-refundable"
+  :promotional    => "promotional"
+}
+
+pub fn terms(credit: Credit, day: Date) -> Text {
+  limits = credit.restrictions
+  var text = if credit.is_expired(day) {
+    "expired {credit.expires}"
+  } else {
+    "use by {credit.expires}"
+  }
+
+  if limits.sail_by is some(last) { text.add(", sail by {last}") }
+  if limits.ladders is some(names) { text.add(", only for fares: {names.join("/")}") }
+  text + if limits.transferable { ", transferable" } else { ", not transferable" }
+}
+
+// Returns the lines of an indented table.
+pub fn columns(rows: [List<Text>], alignments: [unicode.Align]) -> List<Text> {
+  unicode.format_table(rows, alignments).lines().map(line => "  {line.trim_end()}")
+}
