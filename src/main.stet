@@ -8,6 +8,7 @@ import zone
 import ./cruise/account { Account }
 import ./cruise/history
 import ./statement
+import ./tracing
 
 // Follows cruise fares through moves, cancellations and credits.
 data Options {
@@ -17,6 +18,7 @@ data Options {
 
 type Command =
   | statement(file: cli.File)  // show where all the money is
+  | trace(file: cli.File)      // follow each payment through what it became
 
 Options is cli.Cli { on as "--on DATE", command as "COMMAND" }
 
@@ -32,6 +34,7 @@ fn report(options: Options) -> List<Text> {
   day = options.on else today()
   match options.command {
     :statement(file) => statement.lines(load(file, day), day)
+    :trace(file) => tracing.lines(load(file, day), day)
   }
 }
 

@@ -3,6 +3,7 @@ import server/scenarios { CommandResult, run_command, write_file }
 
 const example: Str = embed "../examples/rebooked.json"
 const expected_statement: Str = embed "../test/expected/statement.txt"
+const expected_trace: Str = embed "../test/expected/trace.txt"
 
 // The file `in` is the example, with these events added to its end.
 fn with_history(more: [Str], scene: fn()) {
@@ -35,6 +36,18 @@ test "an expired credit is lost, apart from its refundable money" with scenarios
     expect printed.contains("Credit FCC-CARIB-1 for Ben: expired 2028-01-08, not transferable\n")
     expect printed.contains("In credits               1,700.00         0.00\n")
     expect printed.contains("Lost in expired credits    350.00       200.00\n")
+  })
+}
+
+test "a trace follows money into credits, penalties and refunds" with scenarios {
+  events = [
+    `{"date": "2027-07-20", "event": "move", "booking": "CARIB", "sails": "2027-12-01"}`,
+    `{"date": "2027-08-01", "event": "line_cancel", "booking": "CARIB"}`,
+    `{"date": "2027-08-02", "event": "cancel", "booking": "CARIB", "as_credit": true}`,
+    `{"date": "2027-08-03", "event": "cash_out", "credit": "FCC-CARIB-2"}`,
+  ]
+  with_history(events, () => {
+    expect run_command("trace in --on 2027-08-03") == CommandResult { stdout: expected_trace }
   })
 }
 

@@ -30,3 +30,4 @@ expect_line() {
 }
 
 expect_line 'Penalties  *200.00' statement long.json
+expect_line 'now  *800.00  booking B20000' trace long.json

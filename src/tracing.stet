@@ -1,0 +1,52 @@
+// Follows each payment and promotion from the day it came in to where it is now.
+import time { Date }
+import ./cruise/account { Account }
+import ./cruise/fund { Fund, Movement, Place }
+import ./cruise/money
+import ./wording { columns, kind_name }
+
+pub fn lines(account: Account, day: Date) -> List<Text> {
+  var out: List<Text> = ["Trace on {day}"]
+  for _, source in account.ledger.funds {
+    label = if source.is_promotion() { "Promotion" } else { "Payment" }
+    out += ["", "{label} {source.id}: {money.format(source.amount)}, owned by {source.owner}"]
+    out += columns(rows(account, source, day), [:left, :right])
+  }
+
+  out
+}
+
+fn rows(account: Account, source: Fund, day: Date) -> List<List<Text>> {
+  var found: List<List<Text>> = [
+    ["{source.received}", money.format(source.amount), "into {place_name(source.start.place)}"],
+  ]
+  for step in source.trail {
+    found.push(["{step.day}", money.format(step.amount), describe(step)])
+  }
+
+  for position, amount in source.balances {
+    var place = place_name(position.place)
+    if position.place is :credit(id) {
+      place.add(" ({kind_name(position.kind)}, {wording.terms(account.credits[id], day)})")
+    }
+
+    found.push(["now", money.format(amount), place])
+  }
+
+  found
+}
+
+fn describe(step: Movement) -> Text {
+  from = place_name(step.from.place)
+  if step.from.place == step.to.place { return "marked {kind_name(step.to.kind)} on {from}" }
+  "{from} -> {place_name(step.to.place)}"
+}
+
+fn place_name(place: Place) -> Text {
+  match place {
+    :booking(id) => "booking {id}"
+    :credit(id) => "credit {id}"
+    :refund => "refund"
+    :penalty(id) => "penalty on {id}"
+  }
+}
