@@ -7,6 +7,10 @@ import time { Date }
 import zone
 import ./cruise/account { Account }
 import ./cruise/history
+import ./cruise/event { Cancel, Move }
+import ./cruise/money { PositiveAmount }
+import ./cruise/names { Name }
+import ./quoting
 import ./statement
 import ./tracing
 
@@ -18,9 +22,21 @@ data Options {
 
 type Command =
   | statement(file: cli.File)  // show where all the money is
-  | trace(file: cli.File)      // follow each payment through what it became
+  | trace(file: cli.File)  // follow each payment through what it became
+  | quote_cancel(file: cli.File, booking: Name, CancelOptions)  // say what canceling would return
+  | quote_move(file: cli.File, booking: Name, sails: Date, MoveOptions)  // say what moving would do
+
+data CancelOptions {
+  as_credit: Bool,  // take refundable money as credit
+}
+
+data MoveOptions {
+  fare: PositiveAmount?,  // the new fare, if it changes
+  ladder: Name?,          // the new ladder, if it changes
+}
 
 Options is cli.Cli { on as "--on DATE", command as "COMMAND" }
+MoveOptions is cli.Cli { fare as "--fare AMOUNT", ladder as "--ladder NAME" }
 
 fn today() -> Date { zone.local(system.time_zone()).to_local(Clock.now()).date }
 
@@ -35,6 +51,14 @@ fn report(options: Options) -> List<Text> {
   match options.command {
     :statement(file) => statement.lines(load(file, day), day)
     :trace(file) => tracing.lines(load(file, day), day)
+    :quote_cancel(file, booking, choice) => {
+      cancel = Cancel { booking, as_credit: choice.as_credit }
+      quoting.lines(load(file, day), day, :cancel(cancel))
+    }
+    :quote_move(file, booking, sails, change) => {
+      move = Move { booking, sails, fare: change.fare, ladder: change.ladder }
+      quoting.lines(load(file, day), day, :move(move))
+    }
   }
 }
 

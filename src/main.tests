@@ -4,6 +4,8 @@ import server/scenarios { CommandResult, run_command, write_file }
 const example: Str = embed "../examples/rebooked.json"
 const expected_statement: Str = embed "../test/expected/statement.txt"
 const expected_trace: Str = embed "../test/expected/trace.txt"
+const expected_cancel: Str = embed "../test/expected/quote-cancel.txt"
+const expected_move: Str = embed "../test/expected/quote-move.txt"
 
 // The file `in` is the example, with these events added to its end.
 fn with_history(more: [Str], scene: fn()) {
@@ -48,6 +50,46 @@ test "a trace follows money into credits, penalties and refunds" with scenarios 
   ]
   with_history(events, () => {
     expect run_command("trace in --on 2027-08-03") == CommandResult { stdout: expected_trace }
+  })
+}
+
+test "the example's quotes" with scenarios {
+  with_history([], () => {
+    expect run_command("quote-cancel in CARIB --on 2027-01-08")
+      == CommandResult { stdout: expected_cancel }
+    expect run_command("quote-move in CARIB 2027-12-04 --fare 2400 --on 2027-01-08")
+      == CommandResult { stdout: expected_move }
+    as_credit = run_command("quote-cancel in CARIB --as-credit --on 2027-01-08").stdout
+    expect as_credit.contains("returns 2,250.00 in credit.")
+  })
+}
+
+test "a quote to move says what's due, what's locked, or why it's refused" with scenarios {
+  with_history([], () => {
+    late = run_command("quote-move in CARIB 2027-12-04 --fare 3400 --on 2027-07-20").stdout
+    expect late.contains("\n400.00 would be due")
+      and late.contains("\n1,700.00 is no longer refundable")
+
+    write_file("in", example.replace(`"sail_by": "2027-12-31"`, `"ladders": ["standard"]`))
+    expect run_command("quote-move in CARIB 2027-12-04 --ladder saver --on 2027-01-08")
+      == CommandResult {
+        exit_code: 1,
+        stderr: "cruise: credit COMEBACK isn't good for saver fares\n",
+      }
+  })
+}
+
+test "a quote points out cash that's waiting in a credit" with scenarios {
+  rebooked = `{"date": "2027-01-08", "event": "book", "booking": "MED", "guest": "Ben", `
+    + `"sails": "2027-09-01", "fare": 900, "ladder": "standard"}`
+  with_history([canceled_for_credit, rebooked], () => {
+    expect run_command("quote-cancel in MED --on 2027-01-08").stdout.lines() == [
+      "Canceling MED on 2027-01-08 returns nothing.",
+      "",
+      "Waiting doesn't make this worse.",
+      "The last day to do it is 2027-09-01.",
+      "Apart from this, Ben can cash out 1,700.00 from credit FCC-CARIB-1 at any time.",
+    ]
   })
 }
 

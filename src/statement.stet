@@ -6,7 +6,7 @@ import ./cruise/fund { Place }
 import ./cruise/ledger { Holding }
 import ./cruise/money { Money }
 import ./cruise/names { Name }
-import ./wording { columns, kind_name }
+import ./wording { columns, holding_row, kind_name }
 
 table Category | title: Str {
   bookings     | "On bookings"
@@ -33,13 +33,9 @@ pub fn lines(account: Account, day: Date) -> List<Text> {
   out + summary(account, day)
 }
 
-fn row(holding: Holding, note: Str) -> List<Text> {
-  [money.format(holding.amount), "{holding.owner}'s {holding.source}", note]
-}
-
 fn section(account: Account, place: Place, title: Str) -> List<Text> {
   rows = account.ledger.holdings(place).map(holding => {
-    row(holding, if place is :credit(_) { kind_name(holding.position.kind) } else { "" })
+    holding_row(holding, if place is :credit(_) { kind_name(holding.position.kind) } else { "" })
   })
 
   heading: List<Text> = ["", title]
@@ -77,7 +73,7 @@ fn booking_lines(account: Account, id: Name, booking: Booking, day: Date) -> Lis
       kind_name(if is_locked { :locked } else { holding.position.kind })
     }
 
-    row(
+    holding_row(
       holding,
       if holding.position.via is some(origin) { "{note}, from credit {origin}" } else { note },
     )

@@ -3,6 +3,8 @@ import time { Date }
 import unicode
 import ./cruise/credit { Credit }
 import ./cruise/fund { Kind }
+import ./cruise/ledger
+import ./cruise/money
 
 pub table kind_name(kind: Kind) -> Str {
   :refundable     => "refundable"
@@ -22,6 +24,10 @@ pub fn terms(credit: Credit, day: Date) -> Text {
   if limits.sail_by is some(last) { text.add(", sail by {last}") }
   if limits.ladders is some(names) { text.add(", only for fares: {names.join("/")}") }
   text + if limits.transferable { ", transferable" } else { ", not transferable" }
+}
+
+pub fn holding_row(holding: ledger.Holding, note: Str) -> List<Text> {
+  [money.format(holding.amount), "{holding.owner}'s {holding.source}", note]
 }
 
 // Returns the lines of an indented table.

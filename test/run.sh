@@ -31,3 +31,5 @@ expect_line() {
 
 expect_line 'Penalties  *200.00' statement long.json
 expect_line 'now  *800.00  booking B20000' trace long.json
+expect_line 'returns 799.99 in cash' quote-cancel long.json B20000
+expect_line 'returns 300.00 in cash' quote-move long.json B20000 9999-12-30 --fare 500

@@ -1,0 +1,102 @@
+// Words a quote for the agent who has to explain it to a guest.
+import time { Date }
+import ./cruise/account { Account }
+import ./cruise/ledger
+import ./cruise/money
+import ./cruise/quote { Offer, Quote, Request }
+import ./cruise/receipt { Line, Totals }
+import ./wording { columns, kind_name }
+
+pub fn lines(account: Account, day: Date, request: Request) -> List<Text> {
+  quoted = Quote(account, day, request)
+  today = quoted.today
+  action: Text = match request {
+    :cancel(cancel) => "Canceling {cancel.booking}"
+    :move(move) => "Moving {move.booking} to the {move.sails} sailing"
+  }
+
+  var out: List<Text> = ["{action} on {day} returns {summary(today.receipt.totals())}."]
+  out += columns(today.receipt.lines.map(line => receipt_row(line, day)), [:right])
+  if quoted.aftermath is some(after) {
+    if today.carried > 0 {
+      out.push("A penalty of {money.format(today.carried)} travels with it.")
+    }
+
+    if today.locked > 0 {
+      out.push(
+        "{money.format(today.locked)} is no longer refundable, and moving won't change that."
+      )
+    }
+
+    if after.due > 0 {
+      out.push("{money.format(after.due)} would be due on the new fare.")
+    }
+
+    out.push("Canceling right after would return {summary(after.if_canceled)}.")
+  }
+
+  out.push("")
+  out + outlook(quoted) + cash_in_credits(account)
+}
+
+fn summary(totals: Totals) -> Text {
+  var parts = List<Text>()
+  if totals.cash > 0 { parts.push("{money.format(totals.cash)} in cash") }
+  if totals.credit > 0 { parts.push("{money.format(totals.credit)} in credit") }
+  if parts.is_empty() { "nothing" } else { parts.join(" and ") }
+}
+
+fn receipt_row(line: Line, day: Date) -> List<Text> {
+  holding = line.holding
+  outcome: Text = match line.outcome {
+    :cash => "cash"
+    :credit(credit) => "{kind_name(holding.position.kind.off_booking())} credit {credit.id} ({wording.terms(credit, day)})"
+    :expired(credit) => "lost, since credit {credit.id} expired {credit.expires}"
+    :penalty => "penalty"
+  }
+
+  wording.holding_row(holding, outcome)
+}
+
+fn outlook(quoted: Quote) -> List<Text> {
+  var out = List<Text>()
+  if quoted.worse.first() is some(next) {
+    is_move = quoted.aftermath is not none
+    var rows: List<List<Text>> = [["From", "Cash", "Credit", "Expired", "Penalty"]]
+    if is_move { rows[0].push("Penalty that travels") }
+    rows[0].push("No longer refundable")
+    rows.push(offer_row(quoted.today, is_move))
+    rows += quoted.worse.map(offer => offer_row(offer, is_move))
+    out.push("Waiting makes this worse from {next.day}:")
+    out += columns(rows, [:left, :right, :right, :right, :right, :right, :right])
+  } else {
+    out.push("Waiting doesn't make this worse.")
+  }
+
+  if quoted.last_day is some(last) { out.push("The last day to do it is {last}.") }
+  out
+}
+
+fn offer_row(offer: Offer, is_move: Bool) -> List<Text> {
+  Totals { cash, credit, expired, penalty } = offer.receipt.totals()
+  var row: List<Text> = ["{offer.day}"]
+  for amount in [cash, credit, expired, penalty] { row.push(money.format(amount)) }
+  if is_move { row.push(money.format(offer.carried)) }
+  row.push(money.format(offer.locked))
+  row
+}
+
+// A guest who wants cash may have some that isn't on the booking at all.
+fn cash_in_credits(account: Account) -> List<Text> {
+  var out = List<Text>()
+  for id, credit in account.credits {
+    cash = ledger.total_of(account.refundable(:credit(id)))
+    if cash > 0 {
+      out.push(
+        "Apart from this, {credit.owner} can cash out {money.format(cash)} from credit {id} at any time."
+      )
+    }
+  }
+
+  out
+}
