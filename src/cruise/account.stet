@@ -46,6 +46,21 @@ pub fn Account.apply(edit self, day: Date, event: Event) -> Receipt {
   claim if fails { identical(self, old self) }
   claim @ledger.keeps_funds_of(old @ledger)
 
+  // Money enters the ledger as what it is, in full, and under its owner's name.
+  claim if succeeds and event is :pay(paid) {
+    @ledger.funds.get(paid.id) is some(new)
+      and not new.is_promotion()
+      and new.amount == paid.amount
+      and new.owner == paid.payer
+  }
+
+  claim if succeeds and event is :promotion(given) {
+    @ledger.funds.get(given.id) is some(new)
+      and new.is_promotion()
+      and new.amount == given.amount
+      and new.owner == given.owner
+  }
+
   // A credit's owner, expiry and restrictions never change.
   claim every id, credit in old @credits { @credits.get(id) == credit }
 
