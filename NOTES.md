@@ -21,3 +21,24 @@ SPEC.md is a brief, so these were decided without the owner.
 4. Money keeps its owner, expiry and restrictions, however often it's rebooked.
 5. What the agent is quoted is what the guest gets, and it doesn't get worse before the quoted day.
 6. An event that's refused changes nothing.
+
+## Other rules
+- A penalty is rounded down to the cent and is never more than the fare. A cancellation takes it only
+  from what the booking holds, and bills nothing more.
+- Fares and penalties use non-refundable money first, then refundable money, then promotions. Within
+  each, what expires soonest goes first, and then what reached the booking first, whoever paid it.
+- A move to a cheaper fare gives the surplus back. If the penalty is more than the new fare, the
+  difference is first charged from that surplus, and only the rest travels.
+- A move during a credit-only step locks the money that's on the booking, and not later payments.
+  Only the line's cancellation of that booking unlocks it.
+- A new credit lasts, and is transferable, as the ladder of the sailing that's being left says.
+- Money from a credit goes back to that same credit, unless it's refunded. If the credit has expired
+  meanwhile, its non-refundable and promotional money is lost, and stays listed under it.
+- When money leaves a trip that the line canceled, paid money gets a credit that lasts at least as
+  long as a new one, with its old restrictions. A promotion keeps its expiry even then.
+- A credit with both kinds of paid money spends the non-refundable first.
+- A move or a swap is refused if any credit on the booking doesn't allow the new trip or guest.
+- A booking can't hold more than its fare. It can be changed through its sailing day, and not after.
+- A trip that the line canceled takes no payments or swaps until it's moved.
+- Names are compared exactly, so Ann and ann are two people. No two payments or promotions share an id.
+- A statement, trace or quote for a day before the history's last event is refused.
