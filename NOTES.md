@@ -18,7 +18,8 @@ SPEC.md is a brief, so these were decided without the owner.
 2. Moving to another sailing, or swapping the guest, never erases a penalty already reached, unless
    the line canceled the trip.
 3. Every cent paid is traceable to a booking, credit, refund or penalty.
-4. Money keeps its owner, expiry and restrictions, however often it's rebooked.
+4. Money keeps its owner, expiry and restrictions, however often it's rebooked. Only the line's
+   cancellation gives it more time.
 5. What the agent is quoted is what the guest gets, and it doesn't get worse before the quoted day.
 6. An event that's refused changes nothing.
 
