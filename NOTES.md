@@ -12,9 +12,14 @@ SPEC.md is a brief, so these were decided without the owner.
    from its earlier sailings. It doesn't undo a penalty that was already charged, or make an earlier
    non-refundable credit refundable.
 4. **Who gets the money after a guest swap?** Whoever paid it. The penalty stays with the booking.
+5. **Does a promotion that's charged at a move lower the penalty on later payments?** No, since the
+   cash that it spared would be the promotion in another form. So a guest who moves to a cheap fare,
+   pays more later and then cancels can lose the promotion and also pay the whole penalty in money.
+   The kinder way is to give the promotion back then, but that would undo a penalty already charged.
 
 ## Rules that must always hold
-1. Promotional credit never turns into cash.
+1. Promotional credit never turns into cash. Over a whole history, it makes no difference to how much
+   paid money comes back.
 2. Moving to another sailing, or swapping the guest, never erases a penalty already reached, unless
    the line canceled the trip.
 3. Every cent paid is traceable to a booking, credit, refund or penalty.
@@ -29,7 +34,8 @@ SPEC.md is a brief, so these were decided without the owner.
 - Fares and penalties use non-refundable money first, then refundable money, then promotions. Within
   each, what expires soonest goes first, and then what reached the booking first, whoever paid it.
 - A move to a cheaper fare gives the surplus back. If the penalty is more than the new fare, the
-  difference is first charged from that surplus, and only the rest travels.
+  difference is first charged from that surplus, and only the rest travels. What a promotion pays of
+  it isn't asked of promotions again, but still travels for paid money.
 - A move during a credit-only step locks the money that's on the booking, and not later payments.
   Only the line's cancellation of that booking unlocks it.
 - A new credit lasts, and is transferable, as the ladder of the sailing that's being left says.

@@ -93,6 +93,35 @@ test "a quote points out cash that's waiting in a credit" with scenarios {
   })
 }
 
+// The file `in` has the example's ladders, a fare of 4,000 with 500 paid, and then these events.
+fn with_deposit(more: [Str], scene: fn()) {
+  start = `"events": [{"date": "2027-01-08", "event": "book", "booking": "B", "guest": "Ann", `
+    + `"sails": "2027-06-01", "fare": 4000, "ladder": "standard"}, `
+    + `{"date": "2027-01-08", "event": "pay", "id": "P1", "booking": "B", "payer": "Ann", "amount": 500}, `
+  text = example.cut_text(`"events"`).0 + start + more.join(", ") + `]}`
+  scenarios.run(main, autostart: false, files: [("in", text)], scene)
+}
+
+test "a promotion that pays a penalty doesn't come back as cash, and the agent is told"
+    with scenarios {
+  events = [
+    `{"date": "2027-01-08", "event": "promotion", "id": "GIFT", "owner": "Ann", "amount": 1500, "expires": "2028-12-31"}`,
+    `{"date": "2027-01-08", "event": "redeem", "credit": "GIFT", "booking": "B", "amount": 1500}`,
+    `{"date": "2027-04-10", "event": "move", "booking": "B", "sails": "2028-01-01", "fare": 500}`,
+    `{"date": "2027-04-10", "event": "move", "booking": "B", "sails": "2028-02-01", "fare": 4000}`,
+    `{"date": "2027-04-10", "event": "pay", "id": "P2", "booking": "B", "payer": "Ann", "amount": 3500}`,
+  ]
+  warning = "For paid money the penalty is 2,000.00, since what promotions covered doesn't count.\n"
+  (count, command, expected) = each(
+    (2, "quote-move in B 2028-01-01 --fare 500", warning),
+    (5, "statement in", warning),
+    (5, "quote-cancel in B", "returns 2,000.00 in cash.\n"),
+  )
+  with_deposit(events[..count], () => {
+    expect run_command("{command} --on 2027-04-10").stdout.contains(expected)
+  })
+}
+
 test "a name can't send control codes to the terminal" with scenarios {
   with_history([], () => {
     write_file("in", example.replace("Ann", `A\u001b[2J`))

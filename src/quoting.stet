@@ -22,6 +22,10 @@ pub fn lines(account: Account, day: Date, request: Request) -> List<Text> {
       out.push("A penalty of {money.format(today.carried)} travels with it.")
     }
 
+    if today.covered > 0 {
+      out.push(wording.penalty_on_paid(today.carried + today.covered))
+    }
+
     if today.locked > 0 {
       out.push(
         "{money.format(today.locked)} is no longer refundable, and moving won't change that."

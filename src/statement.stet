@@ -64,6 +64,10 @@ fn booking_lines(account: Account, id: Name, booking: Booking, day: Date) -> Lis
     )
   }
 
+  if not has_sailed and booking.penalty_on_paid(day) > booking.penalty(day) {
+    out.push("  {wording.penalty_on_paid(booking.penalty_on_paid(day))}")
+  }
+
   rows = account.ledger.holdings(:booking(id)).map(holding => {
     // The ledger only locks money at an event, but the ladder may have got there already.
     is_locked = holding.position.kind == :refundable and booking.is_credit_only(day)

@@ -4,7 +4,7 @@ import unicode
 import ./cruise/credit { Credit }
 import ./cruise/fund { Kind }
 import ./cruise/ledger
-import ./cruise/money
+import ./cruise/money { Amount }
 
 pub table kind_name(kind: Kind) -> Str {
   :refundable     => "refundable"
@@ -24,6 +24,10 @@ pub fn terms(credit: Credit, day: Date) -> Text {
   if limits.sail_by is some(last) { text.add(", sail by {last}") }
   if limits.ladders is some(names) { text.add(", only for fares: {names.join("/")}") }
   text + if limits.transferable { ", transferable" } else { ", not transferable" }
+}
+
+pub fn penalty_on_paid(amount: Amount) -> Text {
+  "For paid money the penalty is {money.format(amount)}, since what promotions covered doesn't count."
 }
 
 pub fn holding_row(holding: ledger.Holding, note: Str) -> List<Text> {

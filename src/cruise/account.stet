@@ -10,7 +10,7 @@ import ./ladder { Ladder }
 import ./ledger { Holding, Ledger }
 import ./money { Amount, PositiveAmount }
 import ./names { Name }
-import ./receipt { Line, Receipt, penalties }
+import ./receipt { Line, Receipt, paid_penalties, penalties }
 import ./refusal { Refusal }
 import ./settlement { Stake }
 

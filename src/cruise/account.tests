@@ -155,6 +155,36 @@ test "a penalty that a deposit doesn't cover travels in full" {
   expect account.apply(day(40), cancel("B1")).totals() == Totals { cash: 650, penalty: 350 }
 }
 
+// With a penalty of 500, Ann moves to a fare that only holds her deposit of 125. Her promotion of
+// 375 is charged, and then she moves back to the full fare.
+fn charged_a_promotion() -> Account {
+  var account = booked([pay("P1", "B1", 125), promotion("GIFT", 800), redeem("GIFT", "B1", 375)])
+  expect account.apply(day(40), move("B1", 400, fare: 125)).totals() == Totals { penalty: 375 }
+  _ = account.apply(day(40), move("B1", 430, fare: 1000))
+  account
+}
+
+test "a promotion that's charged at a move doesn't spare later payments" {
+  var account = charged_a_promotion()
+  _ = account.apply(day(40), pay("P2", "B1", 875))
+  expect account.apply(day(40), cancel("B1")).totals() == Totals { cash: 500, penalty: 500 }
+}
+
+test "promotions aren't charged twice for one penalty" {
+  var account = charged_a_promotion()
+  _ = account.apply(day(40), redeem("GIFT", "B1", 425))
+  expect account.apply(day(40), cancel("B1")).totals() == Totals { credit: 425, penalty: 125 }
+}
+
+test "the line's cancellation also forgives what only paid money owes" {
+  var account = charged_a_promotion()
+  for next in [pay("P2", "B1", 875), line_cancel("B1"), move("B1", 500)] {
+    _ = account.apply(day(40), next)
+  }
+
+  expect account.apply(day(40), cancel("B1")).totals() == Totals { cash: 1000 }
+}
+
 test "a cheaper fare gives back the promotion before any cash" {
   var account = booked([promotion("GIFT", 400), redeem("GIFT", "B1", 400), pay("P1", "B1", 600)])
   expect account.apply(day(0), move("B1", 400, fare: 550)).totals()

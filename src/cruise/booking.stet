@@ -18,6 +18,8 @@ pub type Booking {
   pub readonly trip: Trip,
   pub readonly status: Status = :active,
   pub readonly carried: Amount = 0,  // Reached on earlier sailings, and not charged yet.
+  // The same, if only what paid money was charged counts. It's more once a promotion is charged.
+  pub readonly carried_on_paid: Amount = 0,
   pub readonly charged: Amount = 0,  // Already taken from the booking's money.
   pub readonly moves: List<PastSailing> = [],
 }
@@ -34,6 +36,13 @@ pub fn Booking.penalty(self, day: Date) -> Amount {
   max(@carried, @trip.ladder.penalty(@trip.fare, time.days_between(day, @trip.sails)))
 }
 
+// Returns what paid money has to cover before any of it comes back. A promotion that was charged at
+// a move doesn't lower this, since the paid money that it spared could then be taken as cash.
+pub fn Booking.penalty_on_paid(self, day: Date) -> Amount {
+  if @status != :active { return 0 }
+  max(@carried_on_paid, @penalty(day))
+}
+
 // The whole penalty that the booking has reached, whether or not it has been charged.
 pub spec fn Booking.reached(self, day: Date) -> Money { @charged + @penalty(day) }
 
@@ -45,6 +54,7 @@ pub proof fn waiting_never_lowers_a_penalty(booking: Booking, day: Date, later: 
   require day <= later
 
   claim booking.penalty(later) >= booking.penalty(day)
+  claim booking.penalty_on_paid(later) >= booking.penalty_on_paid(day)
 }
 
 // Fails unless the booking can still be moved or canceled.
@@ -62,11 +72,14 @@ pub fn Booking.check_active(self, day: Date) {
   if @status == :canceled_by_line { fail Refusal.canceled_by_line }
 }
 
-// `charge` is the part of the penalty that's paid now. The rest travels to the new trip.
-pub fn Booking.move(edit self, day: Date, take trip: Trip, charge: Amount) {
-  proved require charge <= @penalty(day)
+// `charge` is the part of the penalty that's taken now, and `from_paid` is how much of that is paid
+// money. The rest travels to the new trip.
+pub fn Booking.move(edit self, day: Date, take trip: Trip, charge: Amount, from_paid: Amount) {
+  proved require from_paid <= @penalty_on_paid(day)
+  proved require from_paid <= charge <= max(@penalty(day), from_paid)
 
-  claim @charged + @carried == (old self).reached(day)
+  claim @charged + @carried == max((old self).reached(day), old @charged + from_paid)
+  claim from_paid + @carried_on_paid == (old self).penalty_on_paid(day)
 
   @moves.push(PastSailing {
     sails: @trip.sails,
@@ -75,7 +88,8 @@ pub fn Booking.move(edit self, day: Date, take trip: Trip, charge: Amount) {
     penalty: @penalty(day),
   })
 
-  @carried = @penalty(day) - charge
+  @carried_on_paid = @penalty_on_paid(day) - from_paid
+  @carried = max(@penalty(day) - charge, 0)
   @charged += charge
   @trip = trip
   @status = :active
@@ -85,11 +99,13 @@ pub fn Booking.swap_guest(edit self, take guest: Name) { @guest = guest }
 
 pub fn Booking.cancel_by_line(edit self) {
   @carried = 0
+  @carried_on_paid = 0
   @status = :canceled_by_line
 }
 
 pub fn Booking.cancel(edit self, charge: Amount) {
   @carried = 0
+  @carried_on_paid = 0
   @charged += charge
   @status = :canceled
 }

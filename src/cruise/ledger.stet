@@ -8,6 +8,8 @@ import ./refusal { Refusal }
 // The part of a fund that's in one position.
 pub data Holding { source: Name, owner: Name, position: Position, amount: PositiveAmount }
 
+pub fn Holding.is_paid(self) -> Bool { @position.kind != :promotional }
+
 pub type Ledger {
   pub readonly funds: Map<Name, Fund> = Map(),
   // Since this fits in an Amount, so does any sum of holdings.

@@ -3,10 +3,9 @@ part of account
 
 fn Account.cancel(edit self, day: Date, request: Cancel) -> Receipt {
   id = request.booking
-  booking = @booking(id)
-  booking.check_open(day)
+  @booking(id).check_open(day)
 
-  receipt = @release(day, id, keep: 0, charge: booking.penalty(day), as_credit: request.as_credit)
+  receipt = @release(day, id, keep: 0, as_credit: request.as_credit)
   @bookings[id].cancel(receipt.totals().penalty)
   receipt
 }
@@ -26,10 +25,8 @@ fn Account.move(edit self, day: Date, request: Move) -> Receipt {
   trip.check_not_sailed(day)
   @check_credits_allow(id, booking.guest, trip)
 
-  // A cheap fare can't hold a large penalty, so the part that doesn't fit is charged right away.
-  charge = max(booking.penalty(day) - fare, 0)
-  receipt = @release(day, id, keep: fare, charge: charge, as_credit: false)
-  @bookings[id].move(day, trip, receipt.totals().penalty)
+  receipt = @release(day, id, keep: fare, as_credit: false)
+  @bookings[id].move(day, trip, receipt.totals().penalty, receipt.penalty_from_paid())
   receipt
 }
 
@@ -56,16 +53,17 @@ fn Account.cash_out(edit self, day: Date, request: CashOut) -> Receipt {
   Receipt { lines: refundable.map(holding => Line { holding, outcome: :cash }) }
 }
 
-// Leaves up to `keep` on a booking, takes up to `charge` as a penalty, and gives the rest back.
-fn Account.release(
-  edit self,
-  day: Date,
-  id: Name,
-  keep: Amount,
-  charge: Amount,
-  as_credit: Bool,
-) -> Receipt {
-  claim penalties(result.lines) <= charge
+// Leaves up to `keep` on a booking, charges the part of its penalty that doesn't fit in that, and
+// gives the rest back.
+fn Account.release(edit self, day: Date, id: Name, keep: Amount, as_credit: Bool) -> Receipt {
+  proved require @bookings.has(id)
+
+  spec was = (old @bookings)[id]
+
+  claim paid_penalties(result.lines) <= max(was.penalty_on_paid(day) - keep, 0)
+  claim paid_penalties(result.lines)
+    <= penalties(result.lines)
+    <= max(was.penalty(day) - keep, paid_penalties(result.lines))
   claim every name, credit in old @credits { @credits.get(name) == credit }
 
   booking = @bookings[id]
@@ -73,10 +71,14 @@ fn Account.release(
 
   stakes = @ledger.holdings(:booking(id))
     .map(holding => Stake { holding, origin: @credit_behind(holding) })
-  shares = settlement.divide(stakes, keep, charge)
+  charge = max(booking.penalty(day) - keep, 0)
+  paid_charge = max(booking.penalty_on_paid(day) - keep, 0)
+  shares = settlement.divide(stakes, keep, charge, paid_charge)
   var lines = List<Line>(), issued = List<Credit>()
   for at, share in shares {
     invariant penalties(lines) == shares[..at].sum(each => each.charged)
+    invariant paid_penalties(lines)
+      == shares[..at].sum(each => if each.stake.is_paid() { each.charged } else { 0 })
 
     whole = share.stake.holding
     kind = whole.position.kind.off_booking()

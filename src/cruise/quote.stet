@@ -15,6 +15,7 @@ pub data Offer {
   day: Date,
   receipt: Receipt,
   carried: Amount,  // The penalty that travels to the new sailing.
+  covered: Amount,  // What promotions paid of the penalty, which still travels for paid money.
   locked: Amount,   // What the guest keeps of the money that this booking made non-refundable.
 }
 
@@ -65,7 +66,14 @@ fn offer_on(take trial: Account, day: Date, request: Request) -> Offer {
   credited = receipt.lines.filter(line => line.outcome is :credit(_)).map(line => line.holding)
   kept = credited + trial.ledger.holdings(:booking(id))
   locked = ledger.total_of(kept.filter(holding => holding.position.kind == :locked))
-  Offer { day, receipt, carried: trial.booking(id).carried, locked }
+  after = trial.booking(id)
+  Offer {
+    day,
+    receipt,
+    carried: after.carried,
+    covered: after.carried_on_paid - after.carried,
+    locked,
+  }
 }
 
 fn after_moving(take trial: Account, day: Date, move: Move) -> Aftermath {

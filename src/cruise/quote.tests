@@ -24,12 +24,13 @@ test "a quote to move says what travels, until the earlier of the two sailings" 
     day(0),
     :move(Move { booking: "B1", sails: day(80), fare: 1200 }),
   )
-  expect quote.today == Offer { day: day(0), receipt: Receipt {}, carried: 0, locked: 0 }
+  expect quote.today
+    == Offer { day: day(0), receipt: Receipt {}, carried: 0, covered: 0, locked: 0 }
   expect quote.aftermath == Aftermath { due: 200, if_canceled: Totals { cash: 700, penalty: 300 } }
   expect quote.worse == [
-    Offer { day: day(10), receipt: Receipt {}, carried: 250, locked: 0 },
-    Offer { day: day(40), receipt: Receipt {}, carried: 500, locked: 0 },
-    Offer { day: day(70), receipt: Receipt {}, carried: 750, locked: 1000 },
+    Offer { day: day(10), receipt: Receipt {}, carried: 250, covered: 0, locked: 0 },
+    Offer { day: day(40), receipt: Receipt {}, carried: 500, covered: 0, locked: 0 },
+    Offer { day: day(70), receipt: Receipt {}, carried: 750, covered: 0, locked: 1000 },
   ]
   expect quote.last_day == day(80)
 }

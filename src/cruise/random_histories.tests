@@ -70,7 +70,9 @@ data Model {
   fare: Int,
   ladder: Name,
   held: Int = 0,
+  promotional: Int = 0,  // This much of what's held.
   owed: Int = 0,
+  owed_by_paid: Int = 0,
   is_free: Bool = false,
 }
 
@@ -89,6 +91,16 @@ fn Model.penalty(self, on: Date) -> Int {
   max(@owed, min(@fare, max(minimum, @fare * percent / 100)))
 }
 
+fn Model.paid(self) -> Int { @held - @promotional }
+
+fn Model.penalty_on_paid(self, on: Date) -> Int {
+  if @is_free { 0 } else { max(@owed_by_paid, @penalty(on)) }
+}
+
+fn Model.cost(self, on: Date) -> Int {
+  max(min(@held, @penalty(on)), min(@paid(), @penalty_on_paid(on)))
+}
+
 test "what's charged and returned matches a plain model" (seed: u32) {
   var models = Map<Name, Model>()
   models["B1"] = Model { sails: day(100), fare: 100_000, ladder: "standard" }
@@ -101,23 +113,31 @@ test "what's charged and returned matches a plain model" (seed: u32) {
         ladder: new.ladder,
       }
       :pay(request) => models[request.booking].held += request.amount.units
-      :redeem(request) => models[request.booking].held += request.amount.units
+      :redeem(request) => {
+        models[request.booking].held += request.amount.units
+        if not request.credit.starts_with("FCC-") {
+          models[request.booking].promotional += request.amount.units
+        }
+      }
       :line_cancel(request) => models[request.booking].is_free = true
       :cancel(request) => {
         released = models[request.booking].held
-        charged = min(released, models[request.booking].penalty(change.on))
+        charged = models[request.booking].cost(change.on)
       }
       :move(request) => {
         was = models[request.booking]
         fare = request.fare?.units else was.fare
         released = max(was.held - fare, 0)
-        charged = max(min(was.penalty(change.on), was.held) - fare, 0)
+        charged = max(was.cost(change.on) - fare, 0)
+        from_paid = max(min(was.penalty_on_paid(change.on), was.paid()) - fare, 0)
         models[request.booking] = Model {
           sails: request.sails,
           fare,
           ladder: request.ladder else was.ladder,
           held: was.held - released,
+          promotional: max(was.promotional - released, 0),
           owed: was.penalty(change.on) - charged,
+          owed_by_paid: was.penalty_on_paid(change.on) - from_paid,
         }
       }
       :promotion(_) | :swap_guest(_) => {}

@@ -19,6 +19,26 @@ pub spec fn penalties(lines: [Line]) -> Money {
   lines.sum(line => if line.outcome is :penalty { line.holding.amount } else { 0 })
 }
 
+pub spec fn paid_penalties(lines: [Line]) -> Money {
+  lines.sum(line => if line.outcome is :penalty and line.holding.position.kind != :promotional {
+    line.holding.amount
+  } else {
+    0
+  })
+}
+
+// Returns the part of the penalty that didn't come from promotions.
+pub fn Receipt.penalty_from_paid(self) -> Amount {
+  claim result == paid_penalties(@lines)
+
+  var sum: Amount = 0
+  for line in @lines {
+    if line.outcome is :penalty and line.holding.is_paid() { sum += line.holding.amount }
+  }
+
+  sum
+}
+
 pub fn Receipt.totals(self) -> Totals {
   claim result.penalty == penalties(@lines)
 

@@ -25,7 +25,7 @@ table turn(kind: Kind) -> Int {
 
 fn Stake.kind(self) -> Kind { @holding.position.kind }
 
-spec fn Stake.is_paid(self) -> Bool { @kind() != :promotional }
+pub spec fn Stake.is_paid(self) -> Bool { @kind() != :promotional }
 
 // Within a turn, what expires soonest goes first, and then what reached the booking first.
 fn in_turn(stakes: [Stake]) -> List<Stake> {
@@ -35,44 +35,54 @@ fn in_turn(stakes: [Stake]) -> List<Stake> {
   stakes.sorted_by(stake => (turn(stake.kind()), stake.origin?.expires else end_of_calendar))
 }
 
-// Keeps up to `keep` on the booking, takes up to `charge` as a penalty, and returns the rest.
-pub fn divide(stakes: [Stake], keep: Amount, charge: Amount) -> List<Share> {
+// Keeps up to `keep` on the booking, takes a penalty, and returns the rest. The penalty is up to
+// `paid_charge` of paid money, and if that comes to less than `charge`, promotions make it up.
+pub fn divide(stakes: [Stake], keep: Amount, charge: Amount, paid_charge: Amount) -> List<Share> {
+  proved require charge <= paid_charge
+
   spec held = stakes.sum(stake => stake.holding.amount)
   spec paid = stakes.sum(stake => if stake.is_paid() { stake.holding.amount } else { 0 })
+  spec from_paid = min(paid_charge, max(paid - keep, 0))
+  spec penalty = max(from_paid, min(charge, held - keep))
 
   claim every share in result {
     share.kept + share.charged + share.returned == share.stake.holding.amount
   }
 
   claim result.sum(share => share.kept) == min(keep, held)
-  claim result.sum(share => share.charged) == min(charge, max(held - keep, 0))
-  claim result.sum(share => share.returned) == max(held - keep - charge, 0)
+  claim result.sum(share => share.charged) == penalty
+  claim result.sum(share => share.returned) == max(held - keep - penalty, 0)
 
-  // Promotions make no difference to how much paid money comes back.
+  // Promotions make no difference to how much paid money is charged, or comes back.
+  claim result.sum(share => if share.stake.is_paid() { share.charged } else { 0 }) == from_paid
   claim result.sum(share => if share.stake.is_paid() { share.returned } else { 0 })
-    == max(paid - keep - charge, 0)
+    == max(paid - keep - paid_charge, 0)
 
   ordered = in_turn(stakes)
-  var shares = List<Share>(), to_keep = keep, to_charge = charge
+  var shares = List<Share>(), to_keep = keep, taken: Amount = 0
   for at, stake in ordered {
     spec seen = ordered[..at].sum(each => each.holding.amount)
     spec paid_seen = ordered[..at].sum(each => if each.is_paid() { each.holding.amount } else { 0 })
+    spec paid_taken = min(paid_charge, max(paid_seen - keep, 0))
 
     invariant seen >= 0 and to_keep == max(keep - seen, 0)
-    invariant to_charge == max(charge - max(seen - keep, 0), 0)
+    invariant taken == max(paid_taken, min(charge, seen - keep))
     invariant shares.sum(share => share.kept) == keep - to_keep
-    invariant shares.sum(share => share.charged) == charge - to_charge
-    invariant shares.sum(share => share.returned) == max(seen - keep - charge, 0)
+    invariant shares.sum(share => share.charged) == taken
+    invariant shares.sum(share => share.returned) == max(seen - keep - taken, 0)
     invariant if at == 0 or ordered[at - 1].is_paid() { paid_seen == seen }
+    invariant shares.sum(share => if share.stake.is_paid() { share.charged } else { 0 })
+      == paid_taken
     invariant shares.sum(share => if share.stake.is_paid() { share.returned } else { 0 })
-      == max(paid_seen - keep - charge, 0)
+      == max(paid_seen - keep - paid_charge, 0)
 
     amount = stake.holding.amount
     kept = min(amount, to_keep)
-    charged = min(amount - kept, to_charge)
+    limit = if stake.holding.is_paid() { paid_charge } else { charge }
+    charged = min(amount - kept, max(limit - taken, 0))
     shares.push(Share { stake, kept, charged, returned: amount - kept - charged })
     to_keep -= kept
-    to_charge -= charged
+    taken += charged
   }
 
   shares
