@@ -7,7 +7,8 @@ SPEC.md is a brief, so these were decided without the owner.
    The other order would let a guest spend a promotion on the penalty and take the cash that it
    freed, which turns the promotion into cash.
 2. **Does a penalty travel as an amount or as a percentage?** As an amount, and in full, even if it's
-   more than the guest has paid so far.
+   more than the guest has paid so far, or more than the new fare. Capping it at that fare would let
+   two moves, to a cheap fare and back, erase it.
 3. **What does a cancellation by the line forgive?** All that still travels with that booking, even
    from its earlier sailings. It doesn't undo a penalty that was already charged, or make an earlier
    non-refundable credit refundable.
@@ -29,8 +30,9 @@ SPEC.md is a brief, so these were decided without the owner.
 6. An event that's refused changes nothing.
 
 ## Other rules
-- A penalty is rounded down to the cent and is never more than the fare. A cancellation takes it only
-  from what the booking holds, and bills nothing more.
+- A ladder's penalty is rounded down to the cent, and is at most the fare of the sailing that it's
+  reached on. Once it travels, it can be more than the new fare, and a statement shows it in full.
+- A cancellation takes a penalty only from what the booking holds, and bills nothing more.
 - Fares and penalties use non-refundable money first, then refundable money, then promotions. Within
   each, what expires soonest goes first, and then what reached the booking first, whoever paid it.
 - A move to a cheaper fare gives the surplus back. If the penalty is more than the new fare, the

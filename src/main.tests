@@ -122,6 +122,18 @@ test "a promotion that pays a penalty doesn't come back as cash, and the agent i
   })
 }
 
+test "a penalty that's more than the new fare is shown in full, but never billed" with scenarios {
+  moved =
+    `{"date": "2027-04-10", "event": "move", "booking": "B", "sails": "2028-01-01", "fare": 1200}`
+  with_deposit([moved], () => {
+    printed = run_command("statement in --on 2027-04-10").stdout
+    expect printed.contains("fare of 1,200.00: sails 2028-01-01, 700.00 due\n")
+    expect printed.contains("A penalty of 2,000.00 comes out before anything is returned.\n")
+    expect run_command("quote-cancel in B --on 2027-04-10").stdout
+      .starts_with("Canceling B on 2027-04-10 returns nothing.\n  500.00  Ann's P1  penalty\n\n")
+  })
+}
+
 test "a name can't send control codes to the terminal" with scenarios {
   with_history([], () => {
     write_file("in", example.replace("Ann", `A\u001b[2J`))
