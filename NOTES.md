@@ -34,7 +34,8 @@ SPEC.md is a brief, so these were decided without the owner.
   reached on. Once it travels, it can be more than the new fare, and a statement shows it in full.
 - A cancellation takes a penalty only from what the booking holds, and bills nothing more.
 - Fares and penalties use non-refundable money first, then refundable money, then promotions. Within
-  each, what expires soonest goes first, and then what reached the booking first, whoever paid it.
+  each, what expires soonest goes first, and then the payment that first reached the booking, whoever
+  paid it. Of one payment's parts, non-refundable goes before locked, and then by the credit's name.
 - A move to a cheaper fare gives the surplus back. If the penalty is more than the new fare, the
   difference is first charged from that surplus, and only the rest travels. What a promotion pays of
   it isn't asked of promotions again, but still travels for paid money.

@@ -222,6 +222,22 @@ test "a mixed credit spends its refundable money last, and cashes out only that"
   expect account.ledger.balance(:credit("FCC-B1-1")) == 30
 }
 
+test "which part of a payment stays on a booking doesn't depend on its other parts" {
+  var account = booked([
+    pay("P1", "B1", 1000),
+    cancel("B1", as_credit: true),
+    book("S1", 100, ladder: "saver"),
+    redeem("FCC-B1-1", "S1", 400),
+    cancel("S1"),
+    book("S2", 100, ladder: "saver"),
+    redeem("FCC-B1-1", "S2", 600),
+    move("S2", 200),  // It now holds 300 that's non-refundable, and 300 that's locked.
+  ])
+  if each(false, true) { _ = account.apply(day(0), cash_out("FCC-B1-1")) }
+  for next in [move("S2", 200, fare: 300), line_cancel("S2")] { _ = account.apply(day(0), next) }
+  expect account.apply(day(0), cancel("S2")).totals() == Totals { credit: 300 }
+}
+
 test "when the line cancels, the guest can cancel or move for free, even after the sailing" {
   var account = moved_late()
   _ = account.apply(day(399), line_cancel("B1"))

@@ -123,3 +123,28 @@ pub fn random_event(edit rng: random.Rng, account: Account, today: Int) -> Event
     else => cash_out(credit)
   }
 }
+
+// Makes up an event whose names may be unknown, taken or closed, and whose dates may have passed.
+pub fn careless_event(edit rng: random.Rng, account: Account, today: Int) -> Event {
+  unknown: List<Name> = ["X{rng.below(1000)}"]
+  booking = rng.choice(account.bookings.keys() + unknown) else panic("there is a name")
+  credit = rng.choice(account.credits.keys() + unknown) else panic("there is a name")
+  fund = rng.choice(account.ledger.funds.keys()) else credit
+  ids: List<Name> = [unknown[0], "FCC-{booking}-1", credit, fund]
+  id = rng.choice(ids) else panic("there is a name")
+  ladder_name: Name = rng.choice(["standard", "saver", "suite"]) else panic("there are ladders")
+  near = today + rng.between(-1, 2)
+
+  match rng.below(10) {
+    0 => book(if rng.chance(0.5) { booking } else { id }, near, 500, ladder_name)
+    1 => pay(id, booking, 100)
+    2 => promotion(id, 500, near + rng.below(2) * 100, Restrictions { ladders: [ladder_name] })
+    3 => redeem(credit, booking, 100)
+    4 => swap_guest(booking, "Cy")
+    5 => move(booking, near, ladder: ladder_name)
+    6 => move(booking, today + 300)
+    7 => line_cancel(booking)
+    8 => cancel(booking)
+    else => cash_out(credit)
+  }
+}

@@ -4,6 +4,7 @@ import time { Date }
 import ./money { Amount, Money, PositiveAmount }
 import ./names { Name }
 
+// These are in order, from the most refundable to the least.
 pub type Kind =
   | refundable
   | locked  // Not refundable, unless the line cancels the booking that it's on.

@@ -59,6 +59,8 @@ pub fn Ledger.transfer(edit self, day: Date, holding: Holding, to: Position) {
   @arrivals.get_or_insert(to.place, Set()).add(holding.source)
 }
 
+// Lists the funds in the order that they first arrived. A fund's own balances are in no useful
+// order, so its parts are sorted: the least refundable comes first, and then they go by credit.
 pub fn Ledger.holdings(self, place: Place) -> List<Holding> {
   claim every holding in result { holding.position.place == place }
 
@@ -66,11 +68,14 @@ pub fn Ledger.holdings(self, place: Place) -> List<Holding> {
   sources = @arrivals.get(place) else return found
   for source in sources {
     held = @funds.get(source) else panic("funds are never removed")
+    first = found.size
     for position, amount in held.balances {
       if position.place == place {
         found.push(Holding { source, owner: held.owner, position, amount })
       }
     }
+
+    found[first..].sort_by(part => (-Int(part.position.kind), part.position.via else ""))
   }
 
   found

@@ -1,0 +1,318 @@
+// A plain model of an account with the fixtures' two ladders, written from README.md and NOTES.md.
+// It uses the library's data types, but mustn't call its functions, or a slip would be in both.
+import time { Date }
+import ./booking { Status }
+import ./credit { Credit, Restrictions }
+import ./event { Event }
+import ./fund { Kind, Place, Position }
+import ./ledger { Holding }
+import ./money { Money }
+import ./names { Name }
+import ./receipt { Line, Outcome }
+import ./refusal { Refusal }
+
+pub data Berth {
+  guest: Name,
+  sails: Date,
+  fare: Money,
+  ladder: Name,
+  status: Status = :active,
+  owed: Money = 0,
+  owed_by_paid: Money = 0,
+}
+
+pub data Model {
+  last_day: Date? = none,
+  berths: Map<Name, Berth> = Map(),
+  credits: Map<Name, Credit> = Map(),
+  lots: List<Holding> = [],  // All the money.
+  arrivals: List<(Place, Name)> = [],
+}
+
+fn Berth.penalty(self, on: Date) -> Money {
+  if @status != :active { return 0 }
+  days = time.days_between(on, @sails)
+  percent = match (@ladder == "saver", days) {
+    (false, 0..=10) => 100
+    (false, 11..=30) => 75
+    (_, 0..=60) => 50
+    (false, 61..=90) => 25
+    else => 0
+  }
+
+  minimum: Money = if @ladder == "saver" or days <= 90 { 100 } else { 0 }
+  max(@owed, min(@fare, max(minimum, Money.units(@fare.units * percent / 100))))
+}
+
+fn Berth.is_credit_only(self, on: Date) -> Bool {
+  @status == :active and (@ladder == "saver" or time.days_between(on, @sails) <= 30)
+}
+
+pub fn Model.lots_in(self, place: Place) -> List<Holding> {
+  @lots.filter(lot => lot.position.place == place).sorted_by(lot => {
+    arrival = @arrivals.find((place, lot.source)) else panic("it has arrived")
+    Position { kind, via, .. } = lot.position
+    (arrival, kind == :refundable, kind == :locked, via else "")
+  })
+}
+
+fn Model.held(self, place: Place) -> Money { @lots_in(place).sum(lot => lot.amount) }
+
+fn ladder_refusals(name: Name) -> List<Refusal> {
+  if name == "standard" or name == "saver" { [] } else { [:unknown_ladder(name)] }
+}
+
+fn restriction_refusals(terms: Credit, berth: Berth) -> List<Refusal> {
+  Restrictions { transferable, sail_by, ladders } = terms.restrictions
+  var found = List<Refusal>()
+  if not transferable and berth.guest != terms.owner {
+    found.push(:wrong_guest(terms.id, terms.owner))
+  }
+
+  if sail_by is some(last) and last < berth.sails { found.push(:sails_too_late(terms.id, last)) }
+  if ladders?.has(berth.ladder) == false { found.push(:wrong_ladder(terms.id, berth.ladder)) }
+  found
+}
+
+fn Model.booking_refusals(self, on: Date, id: Name, needs_trip: Bool) -> List<Refusal> {
+  berth = @berths.get(id) else return [:unknown_booking(id)]
+  match berth.status {
+    :active if berth.sails < on => [:sailed(berth.sails)]
+    :canceled_by_line if needs_trip => [:canceled_by_line]
+    :canceled => [:already_canceled]
+    else => []
+  }
+}
+
+fn Model.payment_refusals(self, on: Date, id: Name, amount: Money) -> List<Refusal> {
+  var found = @booking_refusals(on, id, needs_trip: true)
+  berth = @berths.get(id) else return found
+  due = berth.fare - @held(:booking(id))
+  if amount > due { found.push(:overpaid(due)) }
+  found
+}
+
+fn Model.change_refusals(self, id: Name, changed: Berth) -> List<Refusal> {
+  @lots_in(:booking(id))
+    .filter_map(lot => lot.position.via)
+    .flat_map(origin => restriction_refusals(@credits[origin], changed))
+}
+
+// Lists every reason to refuse an event, since the rules don't say which of several is given.
+pub fn Model.refusals(self, on: Date, next: Event) -> List<Refusal> {
+  var found = List<Refusal>()
+  if @last_day is some(last) and on < last { found.push(:out_of_order(last)) }
+  match next {
+    :book(new) => {
+      found += ladder_refusals(new.ladder)
+      if @berths.has(new.booking) { found.push(:name_taken(new.booking)) }
+      if new.sails < on { found.push(:sailed(new.sails)) }
+    }
+    :pay(new) => {
+      found += @payment_refusals(on, new.booking, new.amount)
+      if @lots.any(lot => lot.source == new.id) { found.push(:name_taken(new.id)) }
+    }
+    :promotion(new) => {
+      if new.restrictions.ladders is some(allowed) { found += allowed.flat_map(ladder_refusals) }
+      if new.expires < on { found.push(:expired(new.id, new.expires)) }
+      if @credits.has(new.id) or @lots.any(lot => lot.source == new.id) {
+        found.push(:name_taken(new.id))
+      }
+    }
+    :redeem(request) => {
+      found += @payment_refusals(on, request.booking, request.amount)
+      terms =
+        @credits.get(request.credit) else return found + [Refusal.unknown_credit(request.credit)]
+      left = @held(:credit(terms.id))
+      if terms.expires < on { found.push(:expired(terms.id, terms.expires)) }
+      if left < request.amount { found.push(:not_enough_credit(terms.id, left)) }
+      if @berths.get(request.booking) is some(berth) { found += restriction_refusals(terms, berth) }
+    }
+    :swap_guest(request) => {
+      found += @booking_refusals(on, request.booking, needs_trip: true)
+      berth = @berths.get(request.booking) else return found
+      found += @change_refusals(request.booking, Berth { ..berth, guest: request.guest })
+    }
+    :move(request) => {
+      found += @booking_refusals(on, request.booking, needs_trip: false)
+      berth = @berths.get(request.booking) else return found
+      moved = Berth { ..berth, sails: request.sails, ladder: request.ladder else berth.ladder }
+      found += ladder_refusals(moved.ladder) + @change_refusals(request.booking, moved)
+      if moved.sails < on { found.push(:sailed(moved.sails)) }
+    }
+    :line_cancel(request) => found += @booking_refusals(on, request.booking, needs_trip: true)
+    :cancel(request) => found += @booking_refusals(on, request.booking, needs_trip: false)
+    :cash_out(request) => if not @credits.has(request.credit) {
+      found.push(:unknown_credit(request.credit))
+    } else if @lots_in(:credit(request.credit)).all(lot => lot.position.kind != :refundable) {
+      found.push(:nothing_refundable(request.credit))
+    }
+  }
+
+  found
+}
+
+// Carries out an event that has no refusals, and returns the lines of its receipt.
+pub fn Model.apply(edit self, on: Date, next: Event) -> List<Line> {
+  @last_day = on
+  var lines = List<Line>()
+  match next {
+    :book(new) => @berths[new.booking] = Berth {
+      guest: new.guest,
+      sails: new.sails,
+      fare: new.fare,
+      ladder: new.ladder,
+    }
+    :pay(new) => {
+      position = Position { place: :booking(new.booking), kind: :refundable }
+      @add(Holding { source: new.id, owner: new.payer, position, amount: new.amount })
+    }
+    :promotion(new) => {
+      event.Promotion { id, owner, amount, expires, restrictions } = new
+      @credits[id] = Credit { id, owner, expires, restrictions }
+      position = Position { place: :credit(id), kind: :promotional }
+      @add(Holding { source: id, owner, position, amount })
+    }
+    :redeem(request) => {
+      var needed: Money = request.amount
+      while needed > 0 {
+        lots = @lots_in(:credit(request.credit))
+        lot = lots.first_where(each => each.position.kind != :refundable) else lots[0]
+        amount = min(needed, lot.amount)
+        to = Position {
+          place: :booking(request.booking),
+          kind: lot.position.kind,
+          via: request.credit,
+        }
+
+        @shift(Holding { ..lot, amount }, to)
+        needed -= amount
+      }
+    }
+    :swap_guest(request) => @berths[request.booking].guest = request.guest
+    :move(request) => {
+      fare: Money = request.fare else @berths[request.booking].fare
+      lines = @settle(on, request.booking, fare, as_credit: false)
+      edit berth = @berths[request.booking]
+      ladder = request.ladder else berth.ladder
+      berth = Berth { ..berth, sails: request.sails, fare, ladder, status: :active }
+    }
+    :line_cancel(request) => {
+      @relabel(request.booking, :locked, :refundable)
+      edit berth = @berths[request.booking]
+      berth = Berth { ..berth, status: :canceled_by_line, owed: 0, owed_by_paid: 0 }
+    }
+    :cancel(request) => {
+      lines = @settle(on, request.booking, 0, request.as_credit)
+      @berths[request.booking].status = :canceled
+    }
+    :cash_out(request) => for lot in @lots_in(:credit(request.credit)) {
+      if lot.position.kind != :refundable { continue }
+      @shift(lot, Position { place: :refund, kind: :refundable })
+      lines.push(Line { holding: lot, outcome: :cash })
+    }
+  }
+
+  lines
+}
+
+// Lays the booking's money end to end. What's before `fare` stays, what's between that and the
+// penalty is charged, and the rest goes back.
+fn Model.settle(edit self, on: Date, id: Name, fare: Money, as_credit: Bool) -> List<Line> {
+  berth = @berths[id]
+  if berth.is_credit_only(on) { @relabel(id, :refundable, :locked) }
+  penalty = berth.penalty(on)
+  penalty_on_paid = max(penalty, berth.owed_by_paid)
+  @berths[id] = Berth { ..berth, owed: penalty, owed_by_paid: penalty_on_paid }
+
+  queue = @lots_in(:booking(id)).sorted_by(lot => {
+    Position { kind, via, .. } = lot.position
+    expires = if via is some(origin) { @credits[origin].expires } else { on }
+    (kind == :promotional, kind == :refundable, via is none, expires)
+  })
+
+  older_credits = @credits.size
+  var lines = List<Line>(), start: Money = 0
+  for lot in queue {
+    end = start + lot.amount
+    kind: Kind = if lot.position.kind == :locked { :non_refundable } else { lot.position.kind }
+    mark = if kind == :promotional { penalty } else { penalty_on_paid }
+    charged = min(end, mark) - max(start, fare)
+    returned = end - max(start, max(fare, mark))
+    start = end
+
+    if charged > 0 {
+      holding = Holding { ..lot, amount: charged }
+      @shift(holding, Position { place: :penalty(id), kind })
+      lines.push(Line { holding, outcome: :penalty })
+      @berths[id].owed = max(@berths[id].owed - charged, 0)
+      if kind != :promotional { @berths[id].owed_by_paid -= charged }
+    }
+
+    if returned > 0 {
+      holding = Holding { ..lot, amount: returned }
+      var place = Place.refund, outcome = Outcome.cash
+      if @terms_for(lot, berth, on, as_credit) is some(terms) {
+        given = if @credits.get(terms.id) == terms {
+          terms
+        } else {
+          @issue(terms, id, older_credits)
+        }
+
+        place = :credit(given.id)
+        outcome = if given.expires < on { :expired(given) } else { :credit(given) }
+      }
+
+      @shift(holding, Position { place, kind })
+      lines.push(Line { holding, outcome })
+    }
+  }
+
+  lines
+}
+
+// Returns none if the money comes back as cash.
+fn Model.terms_for(self, lot: Holding, berth: Berth, on: Date, as_credit: Bool) -> Credit? {
+  Position { kind, via, .. } = lot.position
+  is_saver = berth.ladder == "saver"
+  expires = on.plus_months(if is_saver { 3 } else { 12 }) else panic("tests stay in the calendar")
+  restrictions = Restrictions { transferable: is_saver }
+  var terms = Credit { id: "unnamed", owner: lot.owner, expires, restrictions }
+  if via is some(origin) { terms = @credits[origin] }
+  if berth.status == :canceled_by_line and kind != :promotional {
+    terms.expires = max(terms.expires, expires)
+  }
+
+  if kind == :refundable and (not as_credit or terms.expires < on) { none } else { terms }
+}
+
+fn Model.issue(edit self, terms: Credit, from: Name, older_credits: Int) -> Credit {
+  var number = 1
+  loop {
+    named = Credit { ..terms, id: "FCC-{from}-{number}" }
+    if not @credits.has(named.id) { @credits[named.id] = named }
+    if @credits.values()[older_credits..].has(named) { return named }
+    number += 1
+  }
+}
+
+fn Model.relabel(edit self, id: Name, from: Kind, to: Kind) {
+  for lot in @lots_in(:booking(id)) {
+    if lot.position.kind == from { @shift(lot, Position { ..lot.position, kind: to }) }
+  }
+}
+
+fn Model.find(self, lot: Holding) -> Int? {
+  @lots.find_where(each => each.source == lot.source and each.position == lot.position)
+}
+
+fn Model.add(edit self, lot: Holding) {
+  @arrivals.push((lot.position.place, lot.source))
+  if @find(lot) is some(at) { @lots[at].amount += lot.amount } else { @lots.push(lot) }
+}
+
+fn Model.shift(edit self, lot: Holding, to: Position) {
+  at = @find(lot) else panic("the money is there")
+  if @lots[at].amount == lot.amount { _ = @lots.remove(at) } else { @lots[at].amount -= lot.amount }
+  @add(Holding { ..lot, position: to })
+}
