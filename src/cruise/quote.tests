@@ -1,6 +1,12 @@
 import random
-import ./fixtures { book, booked, day, line_cancel, pay, promotion, random_event, redeem, standard }
+import ./fixtures {
+  book, booked, day, line_cancel, pay, promotion, random_event, redeem, saver, standard,
+}
+import ./fund { Position }
 import ./ladder { Ladder, Step }
+import ./model { Berth, Model }
+import ./money { Money }
+import ./receipt { Line }
 
 const canceling: Request = :cancel(Cancel { booking: "B1" })
 
@@ -53,32 +59,89 @@ test "what would be refused isn't quoted" {
   expect Quote(booked([]), day(-1), canceling) fails :out_of_order(_)
 }
 
+// What a request comes to in the plain model, which shares no code with a quote.
+data Trial { day: Date, lines: List<Line>, after: Model, berth: Berth }
+
+// Returns none if the request is refused.
+fn try_on(take plain: Model, on: Date, id: Name, next: Event) -> Trial? {
+  if not plain.refusals(on, next).is_empty() { return none }
+  plain.lots = plain.lots_in(:booking(id))  // Other money expires whether or not the guest acts.
+  lines = plain.apply(on, next)
+  Trial { day: on, lines, berth: plain.berths[id], after: plain }
+}
+
+// Returns what a person has been refunded, could still have as cash, can use at all, and hasn't
+// been charged.
+fn Trial.standing(self, person: Name) -> [Money; 4] {
+  var sums: [Money; 4] = [0; 4]
+  for lot in @after.lots {
+    Position { place, kind, .. } = lot.position
+    if lot.owner != person or place is :penalty(_) { continue }
+    has_lapsed = place is :credit(id) and @after.credits[id].expires < @day
+    for at, counts in [
+      place == :refund,
+      kind == :refundable,
+      kind == :refundable or not has_lapsed,
+      true,
+    ] {
+      if counts { sums[at] += lot.amount }
+    }
+  }
+
+  sums
+}
+
+// Waiting hurts if it leaves any one person with less of anything, or the booking owing more.
+fn waiting_hurts(earlier: Trial, later: Trial) -> Bool {
+  for person in ["Ann", "Bo"] {
+    (had, has) = (earlier.standing(person), later.standing(person))
+    if any at in 0..4 { has[at] < had[at] } { return true }
+  }
+
+  (was, now) = (earlier.berth, later.berth)
+  now.status == :active and (now.owed > was.owed or now.owed_by_paid > was.owed_by_paid)
+}
+
 test "a quote finds the same days as trying every one" (seed: u32, is_move: Bool, as_credit: Bool) {
-  var rng = random.new(seed), held = booked([])
-  for number in 0..25 {
-    _ = held.apply(day(number), random_event(edit rng, held, number)) catch _ { continue }
+  var rng = random.new(seed), held = Account([standard(), saver()]), plain = Model {}
+  for number in 0..40 {
+    next = random_event(edit rng, held, number)
+    _ = held.apply(day(number), next) catch _ { continue }
+    _ = plain.apply(day(number), next)
   }
 
   id = held.bookings.keys().max_by(name => held.ledger.holdings(:booking(name)).size)
-    else panic("B1 is there")
-  request: Request = if is_move {
-    :move(Move { booking: id, sails: day(120), fare: 300 })
-  } else {
-    :cancel(Cancel { booking: id, as_credit })
+    else panic("the first event is a booking")
+  move = Move { booking: id, sails: day(rng.between(40, 240)), fare: rng.choice([100, 300, 2000]) }
+  cancel = Cancel { booking: id, as_credit }
+  request: Request = if is_move { :move(move) } else { :cancel(cancel) }
+  tried: Event = if is_move { :move(move) } else { :cancel(cancel) }
+
+  first = try_on(plain, day(40), id, tried) else {
+    expect Quote(held, day(40), request) fails _
+    return
   }
 
-  quote = Quote(held, day(25), request) catch _ { return }
-
-  var worse = List<Offer>(), previous = quote.today, last_day: Date? = none
-  for number in 26..230 {
-    offer = offer_on(held, day(number), request) catch _ {
+  var expected: List<Trial> = [first], previous = first, last_day: Date? = none
+  for number in 41..420 {  // By then, every trip has sailed and every credit has expired.
+    trial = try_on(plain, day(number), id, tried) else {
       last_day = previous.day
       break
     }
 
-    if offer.is_worse_than(previous) { worse.push(offer) }
-    previous = offer
+    if waiting_hurts(previous, trial) { expected.push(trial) }
+    previous = trial
   }
 
-  expect (quote.worse, quote.last_day) == (worse, last_day)
+  quote = Quote(held, day(40), request)
+  offers = [quote.today] + quote.worse
+  expect quote.last_day == last_day
+  expect offers.map(offer => offer.day) == expected.map(trial => trial.day)
+  for at, offer in offers {
+    Trial { lines, berth, .. } = expected[at]
+    expect offer.receipt.lines == lines
+    if is_move {
+      expect offer.carried == berth.owed and offer.covered == berth.owed_by_paid - berth.owed
+    }
+  }
 }
