@@ -21,6 +21,12 @@ pub type Account {
   pub readonly credits: Map<Name, Credit> = Map(),
   pub readonly ledger: Ledger = Ledger(),
 }
+  claim every method { @ledger.keeps_funds_of(old @ledger) }
+  claim every method except [apply, cancel_by_line] {
+    every place: Place {
+      @ledger.unlocked_in(place) == (old @ledger).unlocked_in(place)
+    }
+  }
 
 pub fn Account.new(ladders: [Ladder]) -> Account {
   var by_name = Map<Name, Ladder>()
@@ -44,7 +50,6 @@ spec fn cancels(event: Event, id: Name) -> Bool {
 // or a penalty was charged.
 pub fn Account.apply(edit self, day: Date, event: Event) -> Receipt {
   claim if fails { identical(self, old self) }
-  claim @ledger.keeps_funds_of(old @ledger)
 
   // Money enters the ledger as what it is, in full, and under its owner's name.
   claim if succeeds and event is :pay(paid) {
@@ -67,6 +72,12 @@ pub fn Account.apply(edit self, day: Date, event: Event) -> Receipt {
   // Only a booking's own cancellation lowers its penalty, counting what's charged along the way.
   claim every id, was in old @bookings {
     cancels(event, id) or (@bookings.get(id) is some(now) and now.reached(day) >= was.reached(day))
+  }
+
+  // Only the line's cancellation makes money refundable again, and only on that booking.
+  claim every place: Place {
+    @ledger.unlocked_in(place) == (old @ledger).unlocked_in(place)
+      or (event is :line_cancel(request) and place == :booking(request.booking))
   }
 
   @check_not_past(day)

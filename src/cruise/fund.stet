@@ -14,6 +14,8 @@ pub type Kind =
 // A penalty is named after the booking that it was charged on.
 pub type Place = booking(Name) | credit(Name) | refund | penalty(Name)
 
+pub spec fn Place.is_final(self) -> Bool { self is :refund | :penalty(_) }
+
 pub data Position {
   place: Place,
   kind: Kind,
@@ -41,8 +43,11 @@ pub type Fund {
   claim every position, _ in @balances {
     (position.kind == :promotional) == (@start.kind == :promotional)
   }
+  claim every position, _ in @balances { position.kind != :locked or position.place is :booking(_) }
   // Only refundable money is ever refunded.
   claim every position, _ in @balances { position.place != :refund or position.kind == :refundable }
+  // Money never leaves a refund or a penalty, and only changes its kind as `may_become` allows.
+  claim every step in @trail { is_allowed(step.from, step.to) }
 
 spec fn net_cents(trail: [Movement], position: Position) -> Int {
   trail.sum(step => if step.to == position { step.amount.units } else { 0 })
@@ -64,6 +69,9 @@ pub fn Kind.off_booking(self) -> Kind {
 
 pub spec fn is_allowed(from: Position, to: Position) -> Bool {
   may_become(from.kind, to.kind)
+    and not from.place.is_final()
+    and (from.kind != :locked or to.kind == :non_refundable or to.place == from.place)
+    and (to.kind != :locked or to.place is :booking(_))
     and (to.place != :refund or (from.kind == :refundable and to.kind == :refundable))
 }
 
@@ -74,7 +82,7 @@ pub fn Fund.new(
   received: Date,
   take start: Position,
 ) -> Fund {
-  proved require start.place != :refund
+  proved require start.place != :refund and start.kind != :locked
 
   var balances = Map<Position, PositiveAmount>()
   balances[start] = amount
@@ -84,6 +92,19 @@ pub fn Fund.new(
 pub fn Fund.is_promotion(self) -> Bool { @start.kind == :promotional }
 
 pub fn Fund.balance(self, position: Position) -> Amount { @balances.get(position) else 0 }
+
+// How much of this fund has ever been made refundable again while it was in a place.
+pub spec fn Fund.unlocked_in(self, place: Place) -> Money {
+  @trail.sum(
+    step => if step.from.place == place
+        and step.from.kind != :refundable
+        and step.to.kind == :refundable {
+      step.amount
+    } else {
+      0
+    }
+  )
+}
 
 pub fn Fund.record(edit self, take movement: Movement) {
   proved require is_allowed(movement.from, movement.to)

@@ -25,21 +25,31 @@ pub type Ledger {
   }
 
 // No fund was dropped, resized, handed to someone else, or changed from a promotion to a payment.
+// Its trail was only added to, and nothing was taken out of its refunds or penalties.
 pub spec fn Ledger.keeps_funds_of(self, earlier: Ledger) -> Bool {
   every id, was in earlier.funds {
     @funds.get(id) is some(now)
       and now.owner == was.owner
       and now.amount == was.amount
       and now.start == was.start
+      and was.trail.is_prefix_of(now.trail)
+      and every position: Position {
+        if position.place.is_final() { now.balance(position) >= was.balance(position) }
+      }
   }
+}
+
+pub spec fn Ledger.unlocked_in(self, place: Place) -> Money {
+  @funds.values().sum(each => each.unlocked_in(place))
 }
 
 pub fn Ledger.new() -> Ledger { Ledger {} }
 
 pub fn Ledger.receive(edit self, day: Date, holding: Holding) {
-  proved require holding.position.place != :refund
+  proved require holding.position.place != :refund and holding.position.kind != :locked
 
   claim @keeps_funds_of(old self)
+  claim every place: Place { @unlocked_in(place) == (old self).unlocked_in(place) }
   claim if fails { identical(self, old self) }
 
   Holding { source, owner, position, amount } = holding
@@ -53,6 +63,12 @@ pub fn Ledger.transfer(edit self, day: Date, holding: Holding, to: Position) {
   proved require fund.is_allowed(holding.position, to)
 
   claim @keeps_funds_of(old self)
+  claim every place: Place {
+    @unlocked_in(place) == (old self).unlocked_in(place)
+      or (place == holding.position.place
+        and holding.position.kind != :refundable
+        and to.kind == :refundable)
+  }
 
   edit source = @funds.get(holding.source) else panic("a holding comes from this ledger")
   source.record(Movement { day, amount: holding.amount, from: holding.position, to })
@@ -63,6 +79,7 @@ pub fn Ledger.transfer(edit self, day: Date, holding: Holding, to: Position) {
 // order, so its parts are sorted: the least refundable comes first, and then they go by credit.
 pub fn Ledger.holdings(self, place: Place) -> List<Holding> {
   claim every holding in result { holding.position.place == place }
+  claim every holding in result { holding.position.kind != :locked or place is :booking(_) }
 
   var found = List<Holding>()
   sources = @arrivals.get(place) else return found

@@ -45,6 +45,7 @@ pub fn divide(stakes: [Stake], keep: Amount, charge: Amount, paid_charge: Amount
   spec from_paid = min(paid_charge, max(paid - keep, 0))
   spec penalty = max(from_paid, min(charge, held - keep))
 
+  claim every share in result { stakes.has(share.stake) }
   claim every share in result {
     share.kept + share.charged + share.returned == share.stake.holding.amount
   }
