@@ -10,9 +10,9 @@ import ./ladder { Ladder }
 import ./ledger { Holding, Ledger }
 import ./money { Amount, PositiveAmount }
 import ./names { Name }
-import ./receipt { Line, Receipt, paid_penalties, penalties }
+import ./receipt { Line, Outcome, Receipt, paid_penalties, penalties }
 import ./refusal { Refusal }
-import ./settlement { Stake }
+import ./settlement { Share, Stake }
 
 pub type Account {
   ladders: Map<Name, Ladder>,
@@ -21,12 +21,36 @@ pub type Account {
   pub readonly credits: Map<Name, Credit> = Map(),
   pub readonly ledger: Ledger = Ledger(),
 }
+  // Every cent lies in a booking or a credit that exists, or was refunded or charged. A credit only
+  // holds its owner's money.
+  claim every _, each in @ledger.funds {
+    every position, _ in each.balances { is_real(position, each.owner, @bookings, @credits) }
+  }
+  // A credit's owner, expiry and restrictions never change.
+  claim every method {
+    every id, credit in old @credits { @credits.get(id) == credit }
+  }
   claim every method { @ledger.keeps_funds_of(old @ledger) }
+  claim every id, credit in @credits { credit.id == id }
   claim every method except [apply, cancel_by_line] {
     every place: Place {
       @ledger.unlocked_in(place) == (old @ledger).unlocked_in(place)
     }
   }
+
+spec fn is_real(
+  position: Position,
+  owner: Name,
+  bookings: Map<Name, Booking>,
+  credits: Map<Name, Credit>,
+) -> Bool {
+  if position.via is some(id) and credits.get(id)?.owner != owner { return false }
+  match position.place {
+    :booking(id) | :penalty(id) => bookings.has(id)
+    :credit(id) => credits.get(id)?.owner == owner
+    :refund => true
+  }
+}
 
 pub fn Account.new(ladders: [Ladder]) -> Account {
   var by_name = Map<Name, Ladder>()
@@ -65,9 +89,6 @@ pub fn Account.apply(edit self, day: Date, event: Event) -> Receipt {
       and new.amount == given.amount
       and new.owner == given.owner
   }
-
-  // A credit's owner, expiry and restrictions never change.
-  claim every id, credit in old @credits { @credits.get(id) == credit }
 
   // Only a booking's own cancellation lowers its penalty, counting what's charged along the way.
   claim every id, was in old @bookings {
@@ -117,7 +138,9 @@ pub fn Account.amount_due(self, id: Name) -> Amount {
 
 pub fn Account.refundable(self, place: Place) -> List<Holding> {
   claim every holding in result {
-    holding.position.place == place and holding.position.kind == :refundable
+    @ledger.has(holding)
+      and holding.position.place == place
+      and holding.position.kind == :refundable
   }
 
   @ledger.holdings(place).filter(holding => holding.position.kind == :refundable)

@@ -43,6 +43,12 @@ pub spec fn Ledger.unlocked_in(self, place: Place) -> Money {
   @funds.values().sum(each => each.unlocked_in(place))
 }
 
+pub spec fn Ledger.has(self, holding: Holding) -> Bool {
+  @funds.get(holding.source) is some(source)
+    and source.owner == holding.owner
+    and source.balances.get(holding.position) == holding.amount
+}
+
 pub fn Ledger.new() -> Ledger { Ledger {} }
 
 pub fn Ledger.receive(edit self, day: Date, holding: Holding) {
@@ -78,7 +84,7 @@ pub fn Ledger.transfer(edit self, day: Date, holding: Holding, to: Position) {
 // Lists the funds in the order that they first arrived. A fund's own balances are in no useful
 // order, so its parts are sorted: the least refundable comes first, and then they go by credit.
 pub fn Ledger.holdings(self, place: Place) -> List<Holding> {
-  claim every holding in result { holding.position.place == place }
+  claim every holding in result { @has(holding) and holding.position.place == place }
   claim every holding in result { holding.position.kind != :locked or place is :booking(_) }
 
   var found = List<Holding>()

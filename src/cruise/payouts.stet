@@ -64,7 +64,6 @@ fn Account.release(edit self, day: Date, id: Name, keep: Amount, as_credit: Bool
   claim paid_penalties(result.lines)
     <= penalties(result.lines)
     <= max(was.penalty(day) - keep, paid_penalties(result.lines))
-  claim every name, credit in old @credits { @credits.get(name) == credit }
 
   booking = @bookings[id]
   if booking.is_credit_only(day) { @lock(day, id) }
@@ -74,50 +73,98 @@ fn Account.release(edit self, day: Date, id: Name, keep: Amount, as_credit: Bool
   charge = max(booking.penalty(day) - keep, 0)
   paid_charge = max(booking.penalty_on_paid(day) - keep, 0)
   shares = settlement.divide(stakes, keep, charge, paid_charge)
+  lines = @receipt_lines(day, id, shares, as_credit)
+  @post(day, id, lines)
+  Receipt { lines }
+}
+
+// Says where the money that leaves a booking goes, and issues the credits that it needs.
+fn Account.receipt_lines(
+  edit self,
+  day: Date,
+  id: Name,
+  shares: [Share],
+  as_credit: Bool,
+) -> List<Line> {
+  proved require every share in shares { @is_on(id, share.stake.holding) }
+  proved require every share in shares {
+    if share.stake.origin is some(origin) {
+      @credits.get(origin.id)?.owner == share.stake.holding.owner
+    }
+  }
+
+  claim identical(self, Account { ..old self, credits: @credits })
+  claim every line in result { @can_post(id, line) }
+  claim penalties(result) == shares.sum(share => share.charged)
+  claim paid_penalties(result)
+    == shares.sum(share => if share.stake.is_paid() { share.charged } else { 0 })
+
   var lines = List<Line>(), issued = List<Credit>()
   for at, share in shares {
+    invariant every each in issued { @credits.get(each.id) == each }
+    invariant every name, credit in old @credits { @credits.get(name) == credit }
+    invariant every line in lines { @can_post(id, line) }
     invariant penalties(lines) == shares[..at].sum(each => each.charged)
     invariant paid_penalties(lines)
       == shares[..at].sum(each => if each.stake.is_paid() { each.charged } else { 0 })
 
     whole = share.stake.holding
-    kind = whole.position.kind.off_booking()
     if share.charged > 0 {
-      holding = Holding { ..whole, amount: share.charged }
-      @ledger.transfer(day, holding, Position { place: :penalty(id), kind })
-      lines.push(Line { holding, outcome: :penalty })
+      lines.push(Line { holding: Holding { ..whole, amount: share.charged }, outcome: :penalty })
     }
 
     if share.returned == 0 { continue }
 
-    holding = Holding { ..whole, amount: share.returned }
-    credit = match share.stake.form(booking, day, as_credit) {
-      :cash => {
-        @ledger.transfer(day, holding, Position { place: :refund, kind })
-        lines.push(Line { holding, outcome: :cash })
-        continue
+    outcome: Outcome = match share.stake.form(@bookings[id], day, as_credit) {
+      :cash => :cash
+      :same_credit(origin) => if origin.is_expired(day) {
+        :expired(origin)
+      } else {
+        :credit(origin)
       }
-      :same_credit(origin) => origin
       :new_credit(expires, restrictions) => {
-        @issue(
-          Credit { id: @next_credit_id(id), owner: holding.owner, expires, restrictions },
-          edit issued,
-        )
+        credit = Credit { id: @next_credit_id(id), owner: whole.owner, expires, restrictions }
+        :credit(@issue(credit, edit issued))
       }
     }
 
-    @ledger.transfer(day, holding, Position { place: :credit(credit.id), kind })
-    lines.push(Line {
-      holding,
-      outcome: if credit.is_expired(day) { :expired(credit) } else { :credit(credit) },
-    })
+    lines.push(Line { holding: Holding { ..whole, amount: share.returned }, outcome })
   }
 
-  Receipt { lines }
+  lines
+}
+
+spec fn Account.is_on(self, id: Name, holding: Holding) -> Bool {
+  holding.position.place == :booking(id)
+    and @ledger.funds.get(holding.source)?.owner == holding.owner
+}
+
+spec fn Account.can_post(self, id: Name, line: Line) -> Bool {
+  @is_on(id, line.holding) and match line.outcome {
+    :cash => line.holding.position.kind == :refundable
+    :credit(credit) | :expired(credit) => @credits.get(credit.id)?.owner == line.holding.owner
+    :penalty => true
+  }
+}
+
+// Moves money off a booking, to where the lines of its receipt say.
+fn Account.post(edit self, day: Date, id: Name, lines: [Line]) {
+  proved require @bookings.has(id)
+  proved require every line in lines { @can_post(id, line) }
+
+  claim identical(self, Account { ..old self, ledger: @ledger })
+
+  for line in lines { @ledger.transfer(day, line.holding, line.destination(id)) }
 }
 
 // Issues a credit, unless this event has already issued one with the same owner and terms.
 fn Account.issue(edit self, credit: Credit, edit issued: List<Credit>) -> Credit {
+  proved require not @credits.has(credit.id)
+  proved require every each in issued { @credits.get(each.id) == each }
+
+  claim every each in issued { @credits.get(each.id) == each }
+  claim result == Credit { ..credit, id: result.id } and @credits.get(result.id) == result
+
   if issued.first_where(each => each == Credit { ..credit, id: each.id }) is some(same) {
     return same
   }

@@ -1,7 +1,9 @@
 // What an event gave back to the guests, and what it cost them.
 import ./credit { Credit }
+import ./fund { Place, Position }
 import ./ledger { Holding }
 import ./money { Amount, Money }
+import ./names { Name }
 
 pub type Outcome =
   | cash
@@ -14,6 +16,17 @@ pub data Line { holding: Holding, outcome: Outcome }
 
 pub data Receipt { lines: List<Line> = [] }
 pub data Totals { cash: Amount = 0, credit: Amount = 0, expired: Amount = 0, penalty: Amount = 0 }
+
+// Returns where the money lies after it has left this booking.
+pub fn Line.destination(self, booking: Name) -> Position {
+  place: Place = match @outcome {
+    :cash => :refund
+    :credit(credit) | :expired(credit) => :credit(credit.id)
+    :penalty => :penalty(booking)
+  }
+
+  Position { place, kind: @holding.position.kind.off_booking() }
+}
 
 pub spec fn penalties(lines: [Line]) -> Money {
   lines.sum(line => if line.outcome is :penalty { line.holding.amount } else { 0 })
