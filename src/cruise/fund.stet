@@ -22,6 +22,13 @@ pub data Position {
   via: Name? = none,  // For money on a booking, the credit that it came from.
 }
 
+// The money that a claim adds up.
+pub type Counted = everything | paid_only
+
+pub spec fn Position.counts(self, place: Place, counted: Counted) -> Bool {
+  @place == place and (counted == :everything or @kind != :promotional)
+}
+
 pub data Movement { day: Date, amount: PositiveAmount, from: Position, to: Position }
 
 pub type Fund {
@@ -93,6 +100,11 @@ pub fn Fund.is_promotion(self) -> Bool { @start.kind == :promotional }
 
 pub fn Fund.balance(self, position: Position) -> Amount { @balances.get(position) else 0 }
 
+pub spec fn Fund.held(self, place: Place, counted: Counted) -> Money {
+  @balances.entry_list()
+    .sum(entry => if entry.key.counts(place, counted) { entry.value } else { 0 })
+}
+
 // How much of this fund has ever been made refundable again while it was in a place.
 pub spec fn Fund.unlocked_in(self, place: Place) -> Money {
   @trail.sum(
@@ -109,6 +121,15 @@ pub spec fn Fund.unlocked_in(self, place: Place) -> Money {
 pub fn Fund.record(edit self, take movement: Movement) {
   proved require is_allowed(movement.from, movement.to)
   require movement.amount <= @balance(movement.from)
+
+  claim every place: Place {
+    every counted: Counted {
+      @held(place, counted)
+        == (old self).held(place, counted)
+          + (if movement.to.counts(place, counted) { movement.amount } else { 0 })
+          - (if movement.from.counts(place, counted) { movement.amount } else { 0 })
+    }
+  }
 
   left = @balance(movement.from) - movement.amount
   if left > 0 { @balances[movement.from] = left } else { _ = @balances.swap_remove(movement.from) }

@@ -1,6 +1,6 @@
 // The ledger keeps every fund, and finds the money that's in a place.
 import time { Date }
-import ./fund { Fund, Movement, Place, Position }
+import ./fund { Counted, Fund, Movement, Place, Position }
 import ./money { Amount, Money, PositiveAmount }
 import ./names { Name }
 import ./refusal { Refusal }
@@ -49,6 +49,15 @@ pub spec fn Ledger.has(self, holding: Holding) -> Bool {
     and source.balances.get(holding.position) == holding.amount
 }
 
+// Adds up a place's money from the funds themselves, without the index of arrivals.
+pub spec fn Ledger.held(self, place: Place, counted: Counted) -> Money {
+  @funds.values().sum(each => each.held(place, counted))
+}
+
+pub spec fn Holding.held(self, place: Place, counted: Counted) -> Money {
+  if @position.counts(place, counted) { @amount } else { 0 }
+}
+
 pub fn Ledger.new() -> Ledger { Ledger {} }
 
 pub fn Ledger.receive(edit self, day: Date, holding: Holding) {
@@ -57,6 +66,12 @@ pub fn Ledger.receive(edit self, day: Date, holding: Holding) {
   claim @keeps_funds_of(old self)
   claim every place: Place { @unlocked_in(place) == (old self).unlocked_in(place) }
   claim if fails { identical(self, old self) }
+  claim every place: Place {
+    every counted: Counted {
+      fails
+        or @held(place, counted) == (old self).held(place, counted) + holding.held(place, counted)
+    }
+  }
 
   Holding { source, owner, position, amount } = holding
   if @funds.has(source) { fail Refusal.name_taken(source) }
@@ -76,34 +91,107 @@ pub fn Ledger.transfer(edit self, day: Date, holding: Holding, to: Position) {
         and to.kind == :refundable)
   }
 
+  claim every place: Place {
+    every counted: Counted {
+      @held(place, counted)
+        == (old self).held(place, counted)
+          + (if to.counts(place, counted) { holding.amount } else { 0 })
+          - holding.held(place, counted)
+    }
+  }
+
   edit source = @funds.get(holding.source) else panic("a holding comes from this ledger")
   source.record(Movement { day, amount: holding.amount, from: holding.position, to })
   @arrivals.get_or_insert(to.place, Set()).add(holding.source)
 }
 
-// Lists the funds in the order that they first arrived. A fund's own balances are in no useful
-// order, so its parts are sorted: the least refundable comes first, and then they go by credit.
+// Lists the funds in the order that they first arrived.
 pub fn Ledger.holdings(self, place: Place) -> List<Holding> {
   claim every holding in result { @has(holding) and holding.position.place == place }
   claim every holding in result { holding.position.kind != :locked or place is :booking(_) }
+  claim every counted: Counted {
+    result.sum(holding => holding.held(place, counted)) == @held(place, counted)
+  }
 
   var found = List<Holding>()
   sources = @arrivals.get(place) else return found
+  spec var done: [Name] = []
   for source in sources {
-    held = @funds.get(source) else panic("funds are never removed")
-    first = found.size
-    for position, amount in held.balances {
-      if position.place == place {
-        found.push(Holding { source, owner: held.owner, position, amount })
-      }
+    invariant every id: Name { done.has(id) == (sources.has(id) and not _rest.has(id)) }
+    invariant every counted: Counted {
+      found.sum(holding => holding.held(place, counted)) == @held_by(done, place, counted)
     }
 
-    found[first..].sort_by(part => (-Int(part.position.kind), part.position.via else ""))
+    held = @funds.get(source) else panic("funds are never removed")
+    add_parts(edit found, source, held, place)
+    prove every counted: Counted {
+      @held_by(done + [source], place, counted)
+        == @held_by(done, place, counted) + held.held(place, counted)
+    } by {
+      one_more_fund(self, done, source, place, counted)
+    }
+
+    spec done = done + [source]
   }
 
   found
 }
 
-pub fn Ledger.balance(self, place: Place) -> Amount { total_of(@holdings(place)) }
+spec fn Ledger.held_by(self, sources: [Name], place: Place, counted: Counted) -> Money {
+  @funds.entry_list()
+    .sum(entry => if sources.has(entry.key) { entry.value.held(place, counted) } else { 0 })
+}
+
+proof fn one_more_fund(books: Ledger, done: [Name], next: Name, place: Place, counted: Counted) {
+  require books.funds.has(next) and not done.has(next)
+
+  claim books.held_by(done + [next], place, counted)
+    == books.held_by(done, place, counted) + books.funds[next].held(place, counted)
+
+  if books.funds.position(next) is some(at) {
+    sum_differs_at(
+      books.funds.entry_list(),
+      at,
+      entry => if (done + [next]).has(entry.key) {
+        entry.value.held(place, counted).units
+      } else {
+        0
+      },
+      entry => if done.has(entry.key) { entry.value.held(place, counted).units } else { 0 },
+    )
+  }
+}
+
+// A fund's balances are in no useful order, so its parts are sorted: the least refundable comes
+// first, and then they go by credit.
+fn add_parts(edit found: List<Holding>, source: Name, whole: Fund, place: Place) {
+  claim every part in found {
+    (old found).has(part)
+      or (part.source == source
+        and part.owner == whole.owner
+        and part.position.place == place
+        and whole.balances.get(part.position) == part.amount)
+  }
+
+  claim every counted: Counted {
+    found.sum(part => part.held(place, counted))
+      == (old found).sum(part => part.held(place, counted)) + whole.held(place, counted)
+  }
+
+  first = found.size
+  for position, amount in whole.balances {
+    if position.place == place {
+      found.push(Holding { source, owner: whole.owner, position, amount })
+    }
+  }
+
+  found[first..].sort_by(part => (-Int(part.position.kind), part.position.via else ""))
+}
+
+pub fn Ledger.balance(self, place: Place) -> Amount {
+  claim result == @held(place, :everything)
+
+  total_of(@holdings(place))
+}
 
 pub fn total_of(holdings: [Holding]) -> Amount { holdings.sum(holding => holding.amount) }
