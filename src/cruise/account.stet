@@ -1,14 +1,14 @@
 // An account holds the bookings, credits and money of one party of guests. Only `apply` changes it.
-part payouts
+part payouts, promises
 
 import time { Date }
 import ./booking { Booking, Trip }
 import ./credit { Credit }
 import ./event { Book, Cancel, CashOut, Event, LineCancel, Move, Pay, Promotion, Redeem, SwapGuest }
-import ./fund { Place, Position }
+import ./fund { Counted, Place, Position }
 import ./ladder { Ladder }
 import ./ledger { Holding, Ledger }
-import ./money { Amount, PositiveAmount }
+import ./money { Amount, Money, PositiveAmount }
 import ./names { Name }
 import ./receipt { Line, Outcome, Receipt, paid_penalties, penalties }
 import ./refusal { Refusal }
@@ -26,31 +26,27 @@ pub type Account {
   claim every _, each in @ledger.funds {
     every position, _ in each.balances { is_real(position, each.owner, @bookings, @credits) }
   }
+  claim every id, credit in @credits { credit.id == id }
   // A credit's owner, expiry and restrictions never change.
   claim every method {
     every id, credit in old @credits { @credits.get(id) == credit }
   }
+  // An event that's refused changes nothing.
+  claim every method {
+    if fails { identical(self, old self) }
+  }
   claim every method { @ledger.keeps_funds_of(old @ledger) }
-  claim every id, credit in @credits { credit.id == id }
+  // Only a move or the guest's cancellation charges a penalty.
+  claim every method except [apply, cancel, move, release, post] {
+    every id: Name {
+      @ledger.held(:penalty(id), :everything) == (old @ledger).held(:penalty(id), :everything)
+    }
+  }
   claim every method except [apply, cancel_by_line] {
     every place: Place {
       @ledger.unlocked_in(place) == (old @ledger).unlocked_in(place)
     }
   }
-
-spec fn is_real(
-  position: Position,
-  owner: Name,
-  bookings: Map<Name, Booking>,
-  credits: Map<Name, Credit>,
-) -> Bool {
-  if position.via is some(id) and credits.get(id)?.owner != owner { return false }
-  match position.place {
-    :booking(id) | :penalty(id) => bookings.has(id)
-    :credit(id) => credits.get(id)?.owner == owner
-    :refund => true
-  }
-}
 
 pub fn Account.new(ladders: [Ladder]) -> Account {
   var by_name = Map<Name, Ladder>()
@@ -62,19 +58,9 @@ pub fn Account.new(ladders: [Ladder]) -> Account {
   Account { ladders: by_name }
 }
 
-spec fn cancels(event: Event, id: Name) -> Bool {
-  match event {
-    :cancel(request) => request.booking == id
-    :line_cancel(request) => request.booking == id
-    else => false
-  }
-}
-
 // Events have to come in the order of their days. The receipt is empty unless money was given back
 // or a penalty was charged.
 pub fn Account.apply(edit self, day: Date, event: Event) -> Receipt {
-  claim if fails { identical(self, old self) }
-
   // Money enters the ledger as what it is, in full, and under its owner's name.
   claim if succeeds and event is :pay(paid) {
     @ledger.funds.get(paid.id) is some(new)
@@ -93,6 +79,21 @@ pub fn Account.apply(edit self, day: Date, event: Event) -> Receipt {
   // Only a booking's own cancellation lowers its penalty, counting what's charged along the way.
   claim every id, was in old @bookings {
     cancels(event, id) or (@bookings.get(id) is some(now) and now.reached(day) >= was.reached(day))
+  }
+
+  // A cancellation or a move charges exactly what it should.
+  claim if succeeds and event is :cancel(request) {
+    @has_canceled(old self, day, request.booking, result)
+  }
+
+  claim if succeeds and event is :move(request) { @has_moved(old self, day, request, result) }
+
+  // No other event charges a booking, or changes what its paid money owes unless the line cancels.
+  claim every id, was in old @bookings {
+    settles(event, id)
+      or (@bookings.get(id) is some(now)
+        and @ledger.held(:penalty(id), :everything) == (old @ledger).held(:penalty(id), :everything)
+        and (cancels(event, id) or now.penalty_on_paid(day) == was.penalty_on_paid(day)))
   }
 
   // Only the line's cancellation makes money refundable again, and only on that booking.
@@ -209,6 +210,10 @@ fn Account.redeem(edit self, day: Date, request: Redeem) {
   holdings = @ledger.holdings(:credit(request.credit))
   var needed: Amount = request.amount
   for holding in holdings.sorted_by(each => each.position.kind == :refundable) {
+    invariant every id: Name {
+      @ledger.held(:penalty(id), :everything) == (old @ledger).held(:penalty(id), :everything)
+    }
+
     if needed == 0 { break }
     amount = min(needed, holding.amount)
     to = Position { ..holding.position, place: :booking(request.booking), via: request.credit }

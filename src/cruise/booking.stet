@@ -23,6 +23,7 @@ pub type Booking {
   pub readonly charged: Amount = 0,  // Already taken from the booking's money.
   pub readonly moves: List<PastSailing> = [],
 }
+  claim @carried <= @carried_on_paid
 
 pub fn Trip.check_not_sailed(self, day: Date) {
   if @sails < day { fail Refusal.sailed(@sails) }
@@ -30,8 +31,17 @@ pub fn Trip.check_not_sailed(self, day: Date) {
 
 pub fn Booking.new(take guest: Name, take trip: Trip) -> Booking { Booking { guest, trip } }
 
+// An active booking owes the higher of what traveled to it and what its ladder asks. Others owe
+// nothing.
+spec fn Booking.is_owed(self, day: Date, traveled: Amount, penalty: Amount) -> Bool {
+  asked = @trip.ladder.penalty(@trip.fare, time.days_between(day, @trip.sails))
+  penalty == if @status == :active { max(traveled, asked) } else { 0 }
+}
+
 // Returns what canceling on this day would cost, if the booking holds that much.
 pub fn Booking.penalty(self, day: Date) -> Amount {
+  claim @is_owed(day, @carried, result)
+
   if @status != :active { return 0 }
   max(@carried, @trip.ladder.penalty(@trip.fare, time.days_between(day, @trip.sails)))
 }
@@ -39,6 +49,8 @@ pub fn Booking.penalty(self, day: Date) -> Amount {
 // Returns what paid money has to cover before any of it comes back. A promotion that was charged at
 // a move doesn't lower this, since the paid money that it spared could then be taken as cash.
 pub fn Booking.penalty_on_paid(self, day: Date) -> Amount {
+  claim @is_owed(day, @carried_on_paid, result)
+
   if @status != :active { return 0 }
   max(@carried_on_paid, @penalty(day))
 }
@@ -81,15 +93,11 @@ pub fn Booking.move(edit self, day: Date, take trip: Trip, charge: Amount, from_
   claim @charged + @carried == max((old self).reached(day), old @charged + from_paid)
   claim from_paid + @carried_on_paid == (old self).penalty_on_paid(day)
 
-  @moves.push(PastSailing {
-    sails: @trip.sails,
-    left_on: day,
-    status: @status,
-    penalty: @penalty(day),
-  })
+  penalty = @penalty(day)
+  @moves.push(PastSailing { sails: @trip.sails, left_on: day, status: @status, penalty })
 
   @carried_on_paid = @penalty_on_paid(day) - from_paid
-  @carried = max(@penalty(day) - charge, 0)
+  @carried = max(penalty - charge, 0)
   @charged += charge
   @trip = trip
   @status = :active

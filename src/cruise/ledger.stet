@@ -100,6 +100,14 @@ pub fn Ledger.transfer(edit self, day: Date, holding: Holding, to: Position) {
     }
   }
 
+  claim every id, now in @funds {
+    (old @funds).get(id) is some(was)
+      and now.owner == was.owner
+      and every position, _ in now.balances {
+        was.balances.has(position) or (id == holding.source and position == to)
+      }
+  }
+
   edit source = @funds.get(holding.source) else panic("a holding comes from this ledger")
   source.record(Movement { day, amount: holding.amount, from: holding.position, to })
   @arrivals.get_or_insert(to.place, Set()).add(holding.source)

@@ -2,6 +2,9 @@
 part of account
 
 fn Account.cancel(edit self, day: Date, request: Cancel) -> Receipt {
+  claim if succeeds { @has_canceled(old self, day, request.booking, result) }
+  claim @spares_other_bookings(old self, request.booking)
+
   id = request.booking
   @booking(id).check_open(day)
 
@@ -11,6 +14,9 @@ fn Account.cancel(edit self, day: Date, request: Cancel) -> Receipt {
 }
 
 fn Account.move(edit self, day: Date, request: Move) -> Receipt {
+  claim if succeeds { @has_moved(old self, day, request, result) }
+  claim @spares_other_bookings(old self, request.booking)
+
   id = request.booking
   booking = @booking(id)
   booking.check_open(day)
@@ -31,6 +37,12 @@ fn Account.move(edit self, day: Date, request: Move) -> Receipt {
 }
 
 fn Account.cancel_by_line(edit self, day: Date, request: LineCancel) {
+  claim @spares_other_bookings(old self, request.booking)
+  claim every place: Place {
+    place == :booking(request.booking)
+      or @ledger.unlocked_in(place) == (old @ledger).unlocked_in(place)
+  }
+
   id = request.booking
   @booking(id).check_active(day)
   @bookings[id].cancel_by_line()
@@ -58,21 +70,34 @@ fn Account.cash_out(edit self, day: Date, request: CashOut) -> Receipt {
 fn Account.release(edit self, day: Date, id: Name, keep: Amount, as_credit: Bool) -> Receipt {
   proved require @bookings.has(id)
 
-  spec was = (old @bookings)[id]
-
-  claim paid_penalties(result.lines) <= max(was.penalty_on_paid(day) - keep, 0)
-  claim paid_penalties(result.lines)
-    <= penalties(result.lines)
-    <= max(was.penalty(day) - keep, paid_penalties(result.lines))
+  claim @has_settled(old self, day, id, keep)
+  claim @spares_other_bookings(old self, id) and identical(@bookings, old @bookings)
+  claim penalties(result.lines) == max((old self).cost(day, id, :everything) - keep, 0)
+  claim paid_penalties(result.lines) == max((old self).cost(day, id, :paid_only) - keep, 0)
 
   booking = @bookings[id]
   if booking.is_credit_only(day) { @lock(day, id) }
 
   stakes = @ledger.holdings(:booking(id))
     .map(holding => Stake { holding, origin: @credit_behind(holding) })
+  prove stakes.sum(stake => stake.holding.amount) == (old @ledger).held(:booking(id), :everything)
+  prove stakes.sum(stake => if stake.is_paid() { stake.holding.amount } else { 0 })
+    == (old @ledger).held(:booking(id), :paid_only)
+
   charge = max(booking.penalty(day) - keep, 0)
   paid_charge = max(booking.penalty_on_paid(day) - keep, 0)
   shares = settlement.divide(stakes, keep, charge, paid_charge)
+  prove leaving(shares, id, :everything)
+    == shares.sum(share => share.charged) + shares.sum(share => share.returned)
+  prove leaving(shares, id, :paid_only)
+    == shares.sum(share => if share.stake.is_paid() { share.charged } else { 0 })
+      + shares.sum(share => if share.stake.is_paid() { share.returned } else { 0 })
+
+  prove leaving(shares, id, :everything)
+    == max((old @ledger).held(:booking(id), :everything) - keep, 0)
+  prove leaving(shares, id, :paid_only)
+    == max((old @ledger).held(:booking(id), :paid_only) - keep, 0)
+
   lines = @receipt_lines(day, id, shares, as_credit)
   @post(day, id, lines)
   Receipt { lines }
@@ -99,11 +124,17 @@ fn Account.receipt_lines(
   claim paid_penalties(result)
     == shares.sum(share => if share.stake.is_paid() { share.charged } else { 0 })
 
+  claim every counted: Counted { taken(result, id, counted) == leaving(shares, id, counted) }
+
   var lines = List<Line>(), issued = List<Credit>()
   for at, share in shares {
     invariant every each in issued { @credits.get(each.id) == each }
     invariant every name, credit in old @credits { @credits.get(name) == credit }
     invariant every line in lines { @can_post(id, line) }
+    invariant every counted: Counted {
+      taken(lines, id, counted) == leaving(shares[..at], id, counted)
+    }
+
     invariant penalties(lines) == shares[..at].sum(each => each.charged)
     invariant paid_penalties(lines)
       == shares[..at].sum(each => if each.stake.is_paid() { each.charged } else { 0 })
@@ -134,25 +165,25 @@ fn Account.receipt_lines(
   lines
 }
 
-spec fn Account.is_on(self, id: Name, holding: Holding) -> Bool {
-  holding.position.place == :booking(id)
-    and @ledger.funds.get(holding.source)?.owner == holding.owner
-}
-
-spec fn Account.can_post(self, id: Name, line: Line) -> Bool {
-  @is_on(id, line.holding) and match line.outcome {
-    :cash => line.holding.position.kind == :refundable
-    :credit(credit) | :expired(credit) => @credits.get(credit.id)?.owner == line.holding.owner
-    :penalty => true
-  }
-}
-
 // Moves money off a booking, to where the lines of its receipt say.
 fn Account.post(edit self, day: Date, id: Name, lines: [Line]) {
   proved require @bookings.has(id)
   proved require every line in lines { @can_post(id, line) }
 
   claim identical(self, Account { ..old self, ledger: @ledger })
+  claim every counted: Counted {
+    @ledger.held(:booking(id), counted)
+      == (old @ledger).held(:booking(id), counted) - taken(lines, id, counted)
+  }
+
+  claim every name: Name {
+    @ledger.held(:penalty(name), :everything)
+      == (old @ledger).held(:penalty(name), :everything)
+        + if name == id { penalties(lines) } else { 0 }
+  }
+
+  claim @ledger.held(:penalty(id), :paid_only)
+    == (old @ledger).held(:penalty(id), :paid_only) + paid_penalties(lines)
 
   for line in lines { @ledger.transfer(day, line.holding, line.destination(id)) }
 }
@@ -187,6 +218,12 @@ fn Account.next_credit_id(self, booking: Name) -> Name {
 
 // Marking the money, and not the booking, lets later payments on a later sailing be refundable.
 fn Account.lock(edit self, day: Date, id: Name) {
+  claim every place: Place {
+    every counted: Counted {
+      @ledger.held(place, counted) == (old @ledger).held(place, counted)
+    }
+  }
+
   for holding in @refundable(:booking(id)) {
     @ledger.transfer(day, holding, Position { ..holding.position, kind: :locked })
   }
