@@ -28,6 +28,7 @@ SPEC.md is a brief, so these were decided without the owner.
    cancellation gives it more time.
 5. What the agent is quoted is what the guest gets, and it doesn't get worse before the quoted day.
 6. An event that's refused changes nothing.
+7. Money never leaves a refund or a penalty.
 
 ## Other rules
 - A ladder's penalty is rounded down to the cent, and is at most the fare of the sailing that it's

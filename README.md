@@ -84,22 +84,38 @@ pub fn cash_back(history_json: Str, today: Date) -> (Amount, Date?) {
 
 ## What's proved, and what's tested
 
-Proved, for every call that returns:
+Proved, for every call that returns. The main claims are in src/cruise/account.stet, and their terms
+are defined in promises.stet beside it.
 - A promotion is recorded as promotional, stays so, and no part of it is ever recorded as refunded.
-  When a booking's money is divided up, promotions don't change how much paid money comes back.
+- At each move or cancellation, promotions make no difference to how much paid money stays, how much
+  is charged, or how much of the penalty it still owes. That a whole history treats each payment just
+  as it would without promotions is only tested.
 - Each payment is recorded in full and keeps its owner. Its parts in bookings, credits, refunds and
-  penalties always add up to it, and agree with its trail.
+  penalties always add up to it, and agree with its trail, which is only ever added to.
+- The booking or credit where a cent lies exists, and a credit holds only its owner's money.
+- Money never leaves a refund or a penalty.
+- Only refundable money is refunded. Nothing makes money refundable again, except that the line's
+  cancellation may unlock what's on that booking. That it does, and that a credit-only step locks the
+  money in the first place, is only tested.
+- The guest's cancellation empties the booking and charges exactly its penalty, as far as its money
+  goes. A move charges the part of that which the new fare can't hold, and the rest of the penalty
+  travels. No other event charges anything. After a promotion has been charged at a move, paid money
+  has a higher penalty of its own (question 5 in NOTES.md).
 - No event lowers a booking's penalty, counting what's been charged, except that booking's
   cancellation by the guest or the line. Waiting doesn't lower it either.
 - A credit's owner, expiry and restrictions never change.
-- A refused event changes nothing.
+- A refused event changes nothing. No claim says which events are refused.
 
 Checked at run time: no more money leaves a place than is there.
 
-Only tested, by examples, and by random histories compared with a plain model:
-- the day on which each step begins, and that a cancellation then charges the penalty reached
-- that money lands in the right credit, and that expiry and restrictions are enforced
-- that moving and then canceling never returns more cash, or more in all, than canceling
-- which events are accepted, and that receipts agree with the ledger
-- quotes, which run the real event on a copy, and whose worse days are compared with trying every day
-- reading the JSON, and all that the command prints
+Only tested, by examples, and by random histories on two ladders. Those are compared with a plain
+model of the whole account (src/cruise/model.tests), which calls none of the library's functions.
+- the day on which each step begins
+- which events are refused, and why, including for a credit's expiry and restrictions
+- whose money is charged or comes back, whether as cash, credit or expired credit, and in which credit
+- that a receipt agrees with the ledger, though a move's or a cancellation's penalty is proved to
+- quotes, which run the real event on a copy. The model is tried on every day, and a day counts as
+  worse there if it leaves any one person with less, or the booking owing more
+
+Only tested by examples: reading the JSON, what a quote says would follow a move, and all that the
+command prints.
