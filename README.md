@@ -108,8 +108,8 @@ are defined in promises.stet beside it.
 
 Checked at run time: no more money leaves a place than is there.
 
-Only tested, by examples, and by random histories on two ladders. Those are compared with a plain
-model of the whole account (src/cruise/model.tests), which calls none of the library's functions.
+Only tested, by examples, and by random histories on random ladders. Those are compared with a
+plain model of the whole account (src/cruise/model.tests), which calls none of the library's functions.
 - the day on which each step begins
 - which events are refused, and why, including for a credit's expiry and restrictions
 - whose money is charged or comes back, whether as cash, credit or expired credit, and in which credit

@@ -3,8 +3,8 @@ import time { Date }
 import ./account { Account }
 import ./credit { Restrictions }
 import ./event { Event }
-import ./ladder { Ladder, Step }
-import ./money { Money, PositiveAmount }
+import ./ladder { Ladder, Percent, Step }
+import ./money { Amount, Money, PositiveAmount }
 import ./names { Name }
 
 // Tests count days from New Year's Day 2026, which is day 0.
@@ -34,6 +34,28 @@ pub fn saver() -> Ladder {
       Step { days_before: 60, percent: 50 },
     ],
   }
+}
+
+// Makes up two ladders with the names of those above. Their steps may be missing, tied or out of
+// order, and may ask no more than an earlier one.
+pub fn random_ladders(edit rng: random.Rng) -> List<Ladder> {
+  [random_ladder(edit rng, "standard"), random_ladder(edit rng, "saver")]
+}
+
+pub fn random_ladder(edit rng: random.Rng, name: Name) -> Ladder {
+  percents: List<Percent> = [0, 0, 0, 12.5, 33.33, 50, 100]
+  minimums: List<Amount> = [0, 0, 100, 200, 500]
+  var steps = List<Step>()
+  for _ in 0..rng.below(5) {
+    steps.push(Step {
+      days_before: if rng.chance(0.2) { none } else { rng.below(10) * 10 },
+      percent: rng.choice(percents) else panic("there are percents"),
+      minimum: rng.choice(minimums) else panic("there are minimums"),
+      credit_only: rng.chance(0.3),
+    })
+  }
+
+  Ladder { name, steps, credit_months: rng.between(1, 12), credit_transferable: rng.chance(0.5) }
 }
 
 pub fn book(

@@ -1,10 +1,11 @@
-// A plain model of an account with the fixtures' two ladders, written from README.md and NOTES.md.
+// A plain model of an account, written from README.md and NOTES.md.
 // It uses the library's data types, but mustn't call its functions, or a slip would be in both.
 import time { Date }
 import ./booking { Status }
 import ./credit { Credit, Restrictions }
 import ./event { Event }
 import ./fund { Kind, Place, Position }
+import ./ladder { Ladder, Step }
 import ./ledger { Holding }
 import ./money { Money }
 import ./names { Name }
@@ -22,6 +23,7 @@ pub data Berth {
 }
 
 pub data Model {
+  ladders: Map<Name, Ladder>,
   last_day: Date? = none,
   berths: Map<Name, Berth> = Map(),
   credits: Map<Name, Credit> = Map(),
@@ -29,23 +31,25 @@ pub data Model {
   arrivals: List<(Place, Name)> = [],
 }
 
-fn Berth.penalty(self, on: Date) -> Money {
-  if @status != :active { return 0 }
-  days = time.days_between(on, @sails)
-  percent = match (@ladder == "saver", days) {
-    (false, 0..=10) => 100
-    (false, 11..=30) => 75
-    (_, 0..=60) => 50
-    (false, 61..=90) => 25
-    else => 0
-  }
-
-  minimum: Money = if @ladder == "saver" or days <= 90 { 100 } else { 0 }
-  max(@owed, min(@fare, max(minimum, Money.units(@fare.units * percent / 100))))
+pub fn Model.new(ladders: [Ladder]) -> Model {
+  Model { ladders: Map.of(ladders, each => (each.name, each)) }
 }
 
-fn Berth.is_credit_only(self, on: Date) -> Bool {
-  @status == :active and (@ladder == "saver" or time.days_between(on, @sails) <= 30)
+fn Model.steps_reached(self, berth: Berth, on: Date) -> List<Step> {
+  if berth.status != :active { return [] }
+  @ladders[berth.ladder].steps.filter(step => {
+    days = step.days_before else return true
+    on.day_number() + days >= berth.sails.day_number()
+  })
+}
+
+fn Model.penalty(self, berth: Berth, on: Date) -> Money {
+  var asked: List<Money> = [0]
+  for step in @steps_reached(berth, on) {
+    asked += [step.minimum, Money.units(berth.fare.units * step.percent.units / 10_000)]
+  }
+
+  max(berth.owed, min(berth.fare, asked.max() else panic("it starts with 0")))
 }
 
 pub fn Model.lots_in(self, place: Place) -> List<Holding> {
@@ -58,8 +62,8 @@ pub fn Model.lots_in(self, place: Place) -> List<Holding> {
 
 fn Model.held(self, place: Place) -> Money { @lots_in(place).sum(lot => lot.amount) }
 
-fn ladder_refusals(name: Name) -> List<Refusal> {
-  if name == "standard" or name == "saver" { [] } else { [:unknown_ladder(name)] }
+fn Model.ladder_refusals(self, name: Name) -> List<Refusal> {
+  if @ladders.has(name) { [] } else { [:unknown_ladder(name)] }
 }
 
 fn restriction_refusals(terms: Credit, berth: Berth) -> List<Refusal> {
@@ -104,7 +108,7 @@ pub fn Model.refusals(self, on: Date, next: Event) -> List<Refusal> {
   if @last_day is some(last) and on < last { found.push(:out_of_order(last)) }
   match next {
     :book(new) => {
-      found += ladder_refusals(new.ladder)
+      found += @ladder_refusals(new.ladder)
       if @berths.has(new.booking) { found.push(:name_taken(new.booking)) }
       if new.sails < on { found.push(:sailed(new.sails)) }
     }
@@ -113,7 +117,10 @@ pub fn Model.refusals(self, on: Date, next: Event) -> List<Refusal> {
       if @lots.any(lot => lot.source == new.id) { found.push(:name_taken(new.id)) }
     }
     :promotion(new) => {
-      if new.restrictions.ladders is some(allowed) { found += allowed.flat_map(ladder_refusals) }
+      if new.restrictions.ladders is some(allowed) {
+        found += allowed.flat_map(name => @ladder_refusals(name))
+      }
+
       if new.expires < on { found.push(:expired(new.id, new.expires)) }
       if @credits.has(new.id) or @lots.any(lot => lot.source == new.id) {
         found.push(:name_taken(new.id))
@@ -137,7 +144,7 @@ pub fn Model.refusals(self, on: Date, next: Event) -> List<Refusal> {
       found += @booking_refusals(on, request.booking, needs_trip: false)
       berth = @berths.get(request.booking) else return found
       moved = Berth { ..berth, sails: request.sails, ladder: request.ladder else berth.ladder }
-      found += ladder_refusals(moved.ladder) + @change_refusals(request.booking, moved)
+      found += @ladder_refusals(moved.ladder) + @change_refusals(request.booking, moved)
       if moved.sails < on { found.push(:sailed(moved.sails)) }
     }
     :line_cancel(request) => found += @booking_refusals(on, request.booking, needs_trip: true)
@@ -220,8 +227,8 @@ pub fn Model.apply(edit self, on: Date, next: Event) -> List<Line> {
 // penalty is charged, and the rest goes back.
 fn Model.settle(edit self, on: Date, id: Name, fare: Money, as_credit: Bool) -> List<Line> {
   berth = @berths[id]
-  if berth.is_credit_only(on) { @relabel(id, :refundable, :locked) }
-  penalty = berth.penalty(on)
+  if @steps_reached(berth, on).any(step => step.credit_only) { @relabel(id, :refundable, :locked) }
+  penalty = @penalty(berth, on)
   penalty_on_paid = max(penalty, berth.owed_by_paid)
   @berths[id] = Berth { ..berth, owed: penalty, owed_by_paid: penalty_on_paid }
 
@@ -274,9 +281,9 @@ fn Model.settle(edit self, on: Date, id: Name, fare: Money, as_credit: Bool) -> 
 // Returns none if the money comes back as cash.
 fn Model.terms_for(self, lot: Holding, berth: Berth, on: Date, as_credit: Bool) -> Credit? {
   Position { kind, via, .. } = lot.position
-  is_saver = berth.ladder == "saver"
-  expires = on.plus_months(if is_saver { 3 } else { 12 }) else panic("tests stay in the calendar")
-  restrictions = Restrictions { transferable: is_saver }
+  leaving = @ladders[berth.ladder]
+  expires = on.plus_months(leaving.credit_months) else panic("tests stay in the calendar")
+  restrictions = Restrictions { transferable: leaving.credit_transferable }
   var terms = Credit { id: "unnamed", owner: lot.owner, expires, restrictions }
   if via is some(origin) { terms = @credits[origin] }
   if berth.status == :canceled_by_line and kind != :promotional {

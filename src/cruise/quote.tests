@@ -1,6 +1,7 @@
 import random
 import ./fixtures {
-  book, booked, day, line_cancel, pay, promotion, random_event, redeem, saver, standard,
+  book, booked, day, line_cancel, pay, promotion, random_event, random_ladders, redeem, saver,
+  standard,
 }
 import ./fund { Position }
 import ./ladder { Ladder, Step }
@@ -103,7 +104,14 @@ fn waiting_hurts(earlier: Trial, later: Trial) -> Bool {
 }
 
 test "a quote finds the same days as trying every one" (seed: u32, is_move: Bool, as_credit: Bool) {
-  var rng = random.new(seed), held = Account([standard(), saver()]), plain = Model {}
+  var rng = random.new(seed)
+  ladders: List<Ladder> = if each(false, true) {
+    random_ladders(edit rng)
+  } else {
+    [standard(), saver()]
+  }
+
+  var held = Account(ladders), plain = Model(ladders)
   for number in 0..40 {
     next = random_event(edit rng, held, number)
     _ = held.apply(day(number), next) catch _ { continue }

@@ -3,7 +3,10 @@ import random
 import time { Date }
 import ./account { Account }
 import ./event { Event }
-import ./fixtures { booked, cancel, careless_event, day, random_event, saver, standard }
+import ./fixtures {
+  booked, cancel, careless_event, day, random_event, random_ladders, saver, standard,
+}
+import ./ladder { Ladder }
 import ./model { Model }
 import ./money { Money }
 import ./receipt { Totals }
@@ -65,7 +68,14 @@ test "moving and then canceling never beats canceling" (seed: u32) {
 }
 
 test "every refusal, receipt, credit and balance matches a plain model" (seed: u32) {
-  var rng = random.new(seed), real = Account([standard(), saver()]), plain = Model {}, today = 0
+  var rng = random.new(seed)
+  ladders: List<Ladder> = if each(false, true) {
+    random_ladders(edit rng)
+  } else {
+    [standard(), saver()]
+  }
+
+  var real = Account(ladders), plain = Model(ladders), today = 0
   for _ in 0..120 {
     today += if rng.below(30) == 0 { -1 } else { rng.below(2) * rng.below(15) }
     next = if rng.below(6) == 0 {
