@@ -1,7 +1,7 @@
 import random
 import ./fixtures {
-  book, booked, day, line_cancel, pay, promotion, random_event, random_ladders, redeem, saver,
-  standard,
+  book, booked, cancel, day, line_cancel, move, pay, promotion, random_event, random_ladders,
+  redeem, saver, standard,
 }
 import ./fund { Position }
 import ./ladder { Ladder, Step }
@@ -48,6 +48,48 @@ test "the same credit is worse once it can't be cashed out" {
   for next in [book("B1", 100), pay("P1", "B1", 1000)] { _ = held.apply(day(0), next) }
   quote = Quote(held, day(0), :cancel(Cancel { booking: "B1", as_credit: true }))
   expect quote.worse.map(offer => offer.day) == [day(70)]
+}
+
+// On B1 the penalty is always 500, and the rest is credit only from day 70. Ann has a refundable
+// credit of 500, FCC-A-1.
+fn with_flat_penalty(more: [Event]) -> Account {
+  steps: List<Step> = [
+    Step { days_before: none, minimum: 500 },
+    Step { days_before: 30, credit_only: true },
+  ]
+  var held = Account([standard(), Ladder { ..standard(), name: "flat", steps }])
+  for next in [book("A", 300), pay("P1", "A", 500), cancel("A", as_credit: true)] {
+    _ = held.apply(day(0), next)
+  }
+
+  _ = held.apply(day(1), book("B1", 100, ladder: "flat"))
+  for next in more { _ = held.apply(day(1), next) }
+  held
+}
+
+test "it's worse to get a non-refundable credit in place of a refundable one" {
+  held = with_flat_penalty([
+    book("S", 20, ladder: "flat"),
+    pay("P2", "S", 1000),
+    cancel("S"),
+    redeem("FCC-S-1", "B1", 500),
+    redeem("FCC-A-1", "B1", 500),
+  ])
+  quote = Quote(held, day(1), :cancel(Cancel { booking: "B1", as_credit: true }))
+  expect quote.worse.map(offer => offer.day) == [day(70)]
+}
+
+test "it's worse for one payer to be charged in place of another" {
+  held = with_flat_penalty([
+    pay("P2", "B1", 500, payer: "Bo"),
+    move("B1", 5, ladder: "standard"),
+    move("B1", 100, ladder: "flat"),  // Bo's money is locked, and a penalty of 1,000 travels.
+    redeem("FCC-A-1", "B1", 500),
+  ])
+  quote = Quote(held, day(1), :move(Move { booking: "B1", sails: day(200), fare: 500 }))
+  expect quote.today.receipt.lines.map(line => line.holding.owner) == ["Ann"]
+  expect quote.worse.map(offer => offer.day) == [day(70)]
+  expect quote.worse[0].receipt.lines.map(line => line.holding.owner) == ["Bo"]
 }
 
 test "a trip that the line canceled has no deadline" {
@@ -120,10 +162,10 @@ test "a quote finds the same days as trying every one" (seed: u32, is_move: Bool
 
   id = held.bookings.keys().max_by(name => held.ledger.holdings(:booking(name)).size)
     else panic("the first event is a booking")
-  move = Move { booking: id, sails: day(rng.between(40, 240)), fare: rng.choice([100, 300, 2000]) }
-  cancel = Cancel { booking: id, as_credit }
-  request: Request = if is_move { :move(move) } else { :cancel(cancel) }
-  tried: Event = if is_move { :move(move) } else { :cancel(cancel) }
+  moved = Move { booking: id, sails: day(rng.between(40, 240)), fare: rng.choice([100, 300, 2000]) }
+  canceled = Cancel { booking: id, as_credit }
+  request: Request = if is_move { :move(moved) } else { :cancel(canceled) }
+  tried: Event = if is_move { :move(moved) } else { :cancel(canceled) }
 
   first = try_on(plain, day(40), id, tried) else {
     expect Quote(held, day(40), request) fails _
