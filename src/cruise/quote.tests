@@ -1,10 +1,11 @@
 import random
 import ./fixtures {
-  book, booked, cancel, day, line_cancel, move, pay, promotion, random_event, random_ladders,
-  redeem, saver, standard,
+  book, booked, cancel, day, line_cancel, move, pay, promotion, random_event, random_ladder,
+  random_ladders, redeem, saver, standard,
 }
 import ./fund { Position }
 import ./ladder { Ladder, Step }
+import ./ledger { Holding }
 import ./model { Berth, Model }
 import ./money { Money }
 import ./receipt { Line }
@@ -134,47 +135,55 @@ fn Trial.standing(self, person: Name) -> [Money; 4] {
   sums
 }
 
+fn Trial.charged_like(self, like: Holding) -> Money {
+  @lines
+    .filter(line => line.outcome is :penalty)
+    .map(line => line.holding)
+    .filter(lot => lot.owner == like.owner and lot.position.via == like.position.via)
+    .sum(lot => lot.amount)
+}
+
 // Waiting hurts if it leaves any one person with less of anything, or the booking owing more.
+// Credits have different terms, so it also hurts to be charged from one in place of another.
 fn waiting_hurts(earlier: Trial, later: Trial) -> Bool {
   for person in ["Ann", "Bo"] {
     (had, has) = (earlier.standing(person), later.standing(person))
     if any at in 0..4 { has[at] < had[at] } { return true }
   }
 
+  for line in later.lines {
+    if later.charged_like(line.holding) > earlier.charged_like(line.holding) { return true }
+  }
+
   (was, now) = (earlier.berth, later.berth)
   now.status == :active and (now.owed > was.owed or now.owed_by_paid > was.owed_by_paid)
 }
 
-test "a quote finds the same days as trying every one" (seed: u32, is_move: Bool, as_credit: Bool) {
-  var rng = random.new(seed)
-  ladders: List<Ladder> = if each(false, true) {
-    random_ladders(edit rng)
-  } else {
-    [standard(), saver()]
+// An account and a model that have had the same history.
+data Pair { held: Account, plain: Model }
+
+fn Pair.new(ladders: [Ladder]) -> Pair { Pair { held: Account(ladders), plain: Model(ladders) } }
+
+fn Pair.apply(edit self, number: Int, next: Event) {
+  _ = @held.apply(day(number), next) catch _ { return }
+  _ = @plain.apply(day(number), next)
+}
+
+// Checks a quote on day 40 against trying the request in the model on every day from then on.
+fn Pair.check_quote(self, request: Request) {
+  (id, tried) = match request {
+    :cancel(asked) => (asked.booking, Event.cancel(asked))
+    :move(asked) => (asked.booking, Event.move(asked))
   }
 
-  var held = Account(ladders), plain = Model(ladders)
-  for number in 0..40 {
-    next = random_event(edit rng, held, number)
-    _ = held.apply(day(number), next) catch _ { continue }
-    _ = plain.apply(day(number), next)
-  }
-
-  id = held.bookings.keys().max_by(name => held.ledger.holdings(:booking(name)).size)
-    else panic("the first event is a booking")
-  moved = Move { booking: id, sails: day(rng.between(40, 240)), fare: rng.choice([100, 300, 2000]) }
-  canceled = Cancel { booking: id, as_credit }
-  request: Request = if is_move { :move(moved) } else { :cancel(canceled) }
-  tried: Event = if is_move { :move(moved) } else { :cancel(canceled) }
-
-  first = try_on(plain, day(40), id, tried) else {
-    expect Quote(held, day(40), request) fails _
+  first = try_on(@plain, day(40), id, tried) else {
+    expect Quote(@held, day(40), request) fails _
     return
   }
 
   var expected: List<Trial> = [first], previous = first, last_day: Date? = none
   for number in 41..420 {  // By then, every trip has sailed and every credit has expired.
-    trial = try_on(plain, day(number), id, tried) else {
+    trial = try_on(@plain, day(number), id, tried) else {
       last_day = previous.day
       break
     }
@@ -183,15 +192,94 @@ test "a quote finds the same days as trying every one" (seed: u32, is_move: Bool
     previous = trial
   }
 
-  quote = Quote(held, day(40), request)
+  quote = Quote(@held, day(40), request)
   offers = [quote.today] + quote.worse
   expect quote.last_day == last_day
   expect offers.map(offer => offer.day) == expected.map(trial => trial.day)
   for at, offer in offers {
     Trial { lines, berth, .. } = expected[at]
     expect offer.receipt.lines == lines
-    if is_move {
+    if request is :move(_) {
       expect offer.carried == berth.owed and offer.covered == berth.owed_by_paid - berth.owed
     }
   }
+}
+
+test "a quote finds the same days as trying every one" (seed: u32, is_move: Bool, as_credit: Bool) {
+  var rng = random.new(seed)
+  var pair = if each(false, true) {
+    Pair(random_ladders(edit rng))
+  } else {
+    Pair([standard(), saver()])
+  }
+
+  for number in 0..40 {
+    pair.apply(number, random_event(edit rng, pair.held, number))
+  }
+
+  held = pair.held
+  id = held.bookings.keys().max_by(name => held.ledger.holdings(:booking(name)).size)
+    else panic("the first event is a booking")
+  moved = Move { booking: id, sails: day(rng.between(40, 240)), fare: rng.choice([100, 300, 2000]) }
+  pair.check_quote(if is_move { :move(moved) } else { :cancel(Cancel { booking: id, as_credit }) })
+}
+
+// Returns events that put some money on B1: a payment, a promotion, or a credit that may be
+// refundable. They may then lock all that B1 holds.
+fn random_funding(edit rng: random.Rng, id: Name) -> List<Event> {
+  amount = Money.units(rng.between(1, 2) * 10_000)
+  payer: Name = if rng.chance(0.7) { "Ann" } else { "Bo" }
+  var events: List<Event> = match rng.below(6) {
+    0 => [pay(id, "B1", amount, payer)]
+    1 => [promotion(id, amount, expires: rng.between(40, 160)), redeem(id, "B1", amount)]
+    else => [
+      book(id, 300, ladder: if rng.chance(0.5) { "free" } else { "locking" }),
+      pay(id, id, amount, payer),
+      cancel(id, as_credit: true),
+      redeem("FCC-{id}-1", "B1", amount),
+    ]
+  }
+
+  if rng.chance(0.1) {
+    events += [move("B1", 140, ladder: "locking"), move("B1", 140, ladder: "standard")]
+  }
+
+  events
+}
+
+// A random history seldom puts several kinds of money on one booking, so this test always does.
+test "a quote finds those days on a booking with many kinds of money" (seed: u32) {
+  var rng = random.new(seed)
+  free = Ladder {
+    name: "free",
+    steps: [],
+    credit_months: rng.between(2, 6),
+    credit_transferable: true,
+  }
+
+  locking = Ladder {
+    ..free,
+    name: "locking",
+    steps: [Step { days_before: none, credit_only: true }],
+  }
+
+  var drawn = random_ladder(edit rng, "standard")
+  drawn.steps += [
+    Step { days_before: none, minimum: Money.units(rng.below(4) * 10_000) },
+    Step { days_before: rng.below(100), credit_only: true },
+  ]
+
+  var pair = Pair([drawn, free, locking])
+  pair.apply(0, book("B1", 140))
+  for number in 0..rng.between(2, 4) {
+    for next in random_funding(edit rng, "N{number}") { pair.apply(number * 10, next) }
+  }
+
+  if rng.chance(0.2) { pair.apply(40, line_cancel("B1")) }
+  for as_credit in [false, true] {
+    pair.check_quote(:cancel(Cancel { booking: "B1", as_credit }))
+  }
+
+  fare = Money.units(rng.between(1, 3) * 10_000)
+  pair.check_quote(:move(Move { booking: "B1", sails: day(140), fare }))
 }
