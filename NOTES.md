@@ -52,4 +52,6 @@ SPEC.md is a brief, so these were decided without the owner.
 - A booking can't hold more than its fare. It can be changed through its sailing day, and not after.
 - A trip that the line canceled takes no payments or swaps until it's moved.
 - Names are compared exactly, so Ann and ann are two people. No two payments or promotions share an id.
+- A day is worse for a quote if the penalty is higher, or if any one person's money, taken credit by
+  credit, comes back less in cash, less refundable or less usable, or is charged more.
 - A statement, trace or quote for a day before the history's last event is refused.

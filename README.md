@@ -115,7 +115,8 @@ plain model of the whole account (src/cruise/model.tests), which calls none of t
 - whose money is charged or comes back, whether as cash, credit or expired credit, and in which credit
 - that a receipt agrees with the ledger, though a move's or a cancellation's penalty is proved to
 - quotes, which run the real event on a copy. The model is tried on every day, and a day counts as
-  worse there if it leaves any one person with less, or the booking owing more
+  worse there if it leaves any one person with less, charges another of their credits, or leaves
+  the booking owing more
 
 Only tested by examples: reading the JSON, what a quote says would follow a move, and all that the
 command prints.

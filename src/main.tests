@@ -134,6 +134,38 @@ test "a penalty that's more than the new fare is shown in full, but never billed
   })
 }
 
+test "a quote explains a worse day that its totals don't show" with scenarios {
+  events = [
+    `{"date": "2027-01-08", "event": "book", "booking": "A", "guest": "Ann", "sails": "2027-12-01", "fare": 3000, "ladder": "standard"}`,
+    `{"date": "2027-01-08", "event": "pay", "id": "P2", "booking": "A", "payer": "Ann", "amount": 3000}`,
+    `{"date": "2027-01-08", "event": "cancel", "booking": "A", "as_credit": true}`,
+    `{"date": "2027-01-09", "event": "book", "booking": "S", "guest": "Ann", "sails": "2027-12-01", "fare": 600, "ladder": "saver"}`,
+    `{"date": "2027-01-09", "event": "pay", "id": "P3", "booking": "S", "payer": "Ann", "amount": 600}`,
+    `{"date": "2027-01-09", "event": "cancel", "booking": "S"}`,
+    `{"date": "2027-01-09", "event": "book", "booking": "C", "guest": "Ann", "sails": "2027-04-01", "fare": 2000, "ladder": "standard"}`,
+    `{"date": "2027-01-09", "event": "move", "booking": "C", "sails": "2027-09-01", "fare": 650}`,
+    `{"date": "2027-01-09", "event": "redeem", "credit": "FCC-A-1", "booking": "C", "amount": 150}`,
+    `{"date": "2027-01-09", "event": "redeem", "credit": "FCC-S-1", "booking": "C", "amount": 500}`,
+  ]
+  with_deposit(events, () => {
+    lines = run_command("quote-cancel in C --as-credit --on 2027-01-09").stdout.lines()
+    expect lines[2].contains("150.00  Ann's P2  refundable credit FCC-A-1")
+    expect lines[4..] == [
+      "Waiting makes this worse from 2027-08-02:",
+      "  From        Cash  Credit  Expired  Penalty  No longer refundable",
+      "  2027-01-09  0.00  150.00     0.00   500.00                  0.00",
+      "  2027-08-02  0.00  150.00     0.00   500.00                  0.00",
+      "  2027-08-18  0.00    0.00     0.00   650.00                  0.00",
+      "From 2027-08-02 the totals stay the same, but other money pays the penalty:",
+      "  150.00  Ann's P2  penalty",
+      "  350.00  Ann's P3  penalty",
+      "  150.00  Ann's P3  non-refundable credit FCC-S-1 (use by 2028-01-09, not transferable)",
+      "The last day to do it is 2027-09-01.",
+      "Apart from this, Ann can cash out 2,850.00 from credit FCC-A-1 at any time.",
+    ]
+  })
+}
+
 test "a name can't send control codes to the terminal" with scenarios {
   with_history([], () => {
     write_file("in", example.replace("Ann", `A\u001b[2J`))

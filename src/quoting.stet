@@ -16,7 +16,7 @@ pub fn lines(account: Account, day: Date, request: Request) -> List<Text> {
   }
 
   var out: List<Text> = ["{action} on {day} returns {summary(today.receipt.totals())}."]
-  out += columns(today.receipt.lines.map(line => receipt_row(line, day)), [:right])
+  out += receipt_table(today)
   if quoted.aftermath is some(after) {
     if today.carried > 0 {
       out.push("A penalty of {money.format(today.carried)} travels with it.")
@@ -50,6 +50,10 @@ fn summary(totals: Totals) -> Text {
   if parts.is_empty() { "nothing" } else { parts.join(" and ") }
 }
 
+fn receipt_table(offer: Offer) -> List<Text> {
+  columns(offer.receipt.lines.map(line => receipt_row(line, offer.day)), [:right])
+}
+
 fn receipt_row(line: Line, day: Date) -> List<Text> {
   holding = line.holding
   outcome: Text = match line.outcome {
@@ -69,10 +73,15 @@ fn outlook(quoted: Quote) -> List<Text> {
     var rows: List<List<Text>> = [["From", "Cash", "Credit", "Expired", "Penalty"]]
     if is_move { rows[0].push("Penalty that travels") }
     rows[0].push("No longer refundable")
-    rows.push(offer_row(quoted.today, is_move))
-    rows += quoted.worse.map(offer => offer_row(offer, is_move))
+    offers = [quoted.today] + quoted.worse
+    for offer in offers { rows.push(["{offer.day}"] + figures(offer, is_move)) }
     out.push("Waiting makes this worse from {next.day}:")
     out += columns(rows, [:left, :right, :right, :right, :right, :right, :right])
+    for at, offer in quoted.worse {
+      if figures(offer, is_move) != figures(offers[at], is_move) { continue }
+      out.push("From {offer.day} the totals stay the same, but other money pays the penalty:")
+      out += receipt_table(offer)
+    }
   } else {
     out.push("Waiting doesn't make this worse.")
   }
@@ -81,9 +90,9 @@ fn outlook(quoted: Quote) -> List<Text> {
   out
 }
 
-fn offer_row(offer: Offer, is_move: Bool) -> List<Text> {
+fn figures(offer: Offer, is_move: Bool) -> List<Text> {
   Totals { cash, credit, expired, penalty } = offer.receipt.totals()
-  var row: List<Text> = ["{offer.day}"]
+  var row = List<Text>()
   for amount in [cash, credit, expired, penalty] { row.push(money.format(amount)) }
   if is_move { row.push(money.format(offer.carried)) }
   row.push(money.format(offer.locked))

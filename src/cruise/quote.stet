@@ -3,10 +3,10 @@
 import time { Date }
 import ./account { Account }
 import ./event { Cancel, Event, Move }
-import ./ledger
+import ./ledger { Holding }
 import ./money { Amount }
 import ./names { Name }
-import ./receipt { Receipt, Totals }
+import ./receipt { Line, Receipt, Totals }
 
 pub type Request = cancel(Cancel) | move(Move)
 
@@ -29,6 +29,19 @@ pub data Quote {
   last_day: Date?,     // The request is refused after this day. With none, there's no deadline.
 }
 
+// One person's money on a booking that came from one credit, or that they paid directly.
+data Purse { owner: Name, via: Name? }
+
+// What's left of a purse after a request. Each amount includes the one before it.
+data Standing {
+  cash: Amount = 0,
+  refundable: Amount = 0,
+  usable: Amount = 0,
+  uncharged: Amount = 0,
+}
+
+data Prospect { offer: Offer, standings: Map<Purse, Standing> }
+
 pub fn Request.booking(self) -> Name {
   match self {
     :cancel(request) => request.booking
@@ -45,35 +58,37 @@ fn Request.event(self) -> Event {
 
 // Fails with the Refusal that the request itself would get today.
 pub fn Quote.new(account: Account, day: Date, request: Request) -> Quote {
-  today = offer_on(account, day, request)
+  today = prospect_on(account, day, request)
   last_day = deadline(account, request)
 
   var worse = List<Offer>(), previous = today
   for later in turning_points(account, request.booking()) {
     if later <= day or (last_day is some(last) and later > last) { continue }
-    offer = offer_on(account, later, request)
-    if offer.is_worse_than(previous) { worse.push(offer) }
-    previous = offer
+    prospect = prospect_on(account, later, request)
+    if prospect.is_worse_than(previous) { worse.push(prospect.offer) }
+    previous = prospect
   }
 
   aftermath = if request is :move(move) { after_moving(account, day, move) } else { none }
-  Quote { today, aftermath, worse, last_day }
+  Quote { today: today.offer, aftermath, worse, last_day }
 }
 
-fn offer_on(take trial: Account, day: Date, request: Request) -> Offer {
+fn prospect_on(take trial: Account, day: Date, request: Request) -> Prospect {
   id = request.booking()
   receipt = trial.apply(day, request.event())
   credited = receipt.lines.filter(line => line.outcome is :credit(_)).map(line => line.holding)
-  kept = credited + trial.ledger.holdings(:booking(id))
-  locked = ledger.total_of(kept.filter(holding => holding.position.kind == :locked))
+  kept = trial.ledger.holdings(:booking(id))
+  locked = ledger.total_of((credited + kept).filter(holding => holding.position.kind == :locked))
   after = trial.booking(id)
-  Offer {
+  offer = Offer {
     day,
     receipt,
     carried: after.carried,
     covered: after.carried_on_paid - after.carried,
     locked,
   }
+
+  Prospect { offer, standings: standings(receipt, kept) }
 }
 
 fn after_moving(take trial: Account, day: Date, move: Move) -> Aftermath {
@@ -85,12 +100,48 @@ fn after_moving(take trial: Account, day: Date, move: Move) -> Aftermath {
   }
 }
 
-fn Offer.is_worse_than(self, other: Offer) -> Bool {
-  (this, that) = (@receipt.totals(), other.receipt.totals())
-  this.cash < that.cash
-    or this.cash + this.credit < that.cash + that.credit
-    or this.penalty + @carried > that.penalty + other.carried
-    or @locked > other.locked
+// Totals aren't enough, since a credit-only step can change which money pays the same penalty.
+fn Prospect.is_worse_than(self, other: Prospect) -> Bool {
+  @offer.whole_penalty() > other.offer.whole_penalty()
+    or other.standings.any((purse, had) => (@standings.get(purse) else Standing {}).is_below(had))
+}
+
+fn Offer.whole_penalty(self) -> Amount { @receipt.totals().penalty + @carried }
+
+fn Standing.is_below(self, other: Standing) -> Bool {
+  @cash < other.cash
+    or @refundable < other.refundable
+    or @usable < other.usable
+    or @uncharged < other.uncharged
+}
+
+// `kept` is the money that stays on the booking.
+fn standings(receipt: Receipt, kept: [Holding]) -> Map<Purse, Standing> {
+  var found = Map<Purse, Standing>()
+  for Line { holding, outcome } in receipt.lines {
+    if outcome is :penalty { continue }
+    edit standing = found.get_or_insert(Purse(holding), Standing {})
+    standing.uncharged += holding.amount
+    if outcome is not :expired(_) { standing.add_usable(holding) }
+    if outcome is :cash { standing.cash += holding.amount }
+  }
+
+  for holding in kept {
+    edit standing = found.get_or_insert(Purse(holding), Standing {})
+    standing.uncharged += holding.amount
+    standing.add_usable(holding)
+  }
+
+  found
+}
+
+fn Purse.new(holding: Holding) -> Purse {
+  Purse { owner: holding.owner, via: holding.position.via }
+}
+
+fn Standing.add_usable(edit self, holding: Holding) {
+  @usable += holding.amount
+  if holding.position.kind == :refundable { @refundable += holding.amount }
 }
 
 fn deadline(account: Account, request: Request) -> Date? {
