@@ -166,6 +166,24 @@ test "a quote explains a worse day that its totals don't show" with scenarios {
   })
 }
 
+test "a credit is lost once its last sailing date has passed" with scenarios {
+  events = [
+    `{"date": "2027-01-08", "event": "promotion", "id": "GIFT", "owner": "Ann", "amount": 300, "expires": "2028-12-31", "restrictions": {"sail_by": "2027-06-30"}}`,
+    `{"date": "2027-01-08", "event": "redeem", "credit": "GIFT", "booking": "B", "amount": 200}`,
+    `{"date": "2027-05-01", "event": "line_cancel", "booking": "B"}`,
+  ]
+  (command, expected) = each(
+    ("quote-cancel in B --on 2027-06-30", "Waiting makes this worse from 2027-07-01:\n"),
+    ("quote-cancel in B --on 2027-06-30", "returns 500.00 in cash and 200.00 in credit.\n"),
+    ("quote-cancel in B --on 2027-07-01", "returns 500.00 in cash.\n"),
+    ("quote-cancel in B --on 2027-07-01", "lost, since credit GIFT expired 2027-06-30\n"),
+    ("statement in --on 2027-06-30", "GIFT for Ann: use by 2027-06-30, sail by 2027-06-30"),
+    ("statement in --on 2027-07-01", "GIFT for Ann: expired 2027-06-30, sail by 2027-06-30"),
+    ("statement in --on 2027-07-01", "Lost in expired credits    0.00       100.00\n"),
+  )
+  with_deposit(events, () => { expect run_command(command).stdout.contains(expected) })
+}
+
 test "a name can't send control codes to the terminal" with scenarios {
   with_history([], () => {
     write_file("in", example.replace("Ann", `A\u001b[2J`))
