@@ -21,6 +21,13 @@ pub fn Credit.is_expired(self, day: Date) -> Bool { @expires < day }
 
 // The restrictions go on applying for as long as the credit's money is on a booking.
 pub fn Credit.check_allows(self, guest: Name, trip: Trip) {
+  // A credit that hasn't expired is worth something: it pays for its owner to sail that very day.
+  claim if not @is_expired(trip.sails)
+      and guest == @owner
+      and @restrictions.ladders?.has(trip.ladder.name) != false {
+    succeeds
+  }
+
   if guest != @owner and not @restrictions.transferable { fail Refusal.wrong_guest(@id, @owner) }
   if @restrictions.sail_by is some(last) and trip.sails > last {
     fail Refusal.sails_too_late(@id, last)

@@ -136,7 +136,10 @@ pub fn random_event(edit rng: random.Rng, account: Account, today: Int) -> Event
   match rng.below(20) {
     0 => book(id, later, fare, ladder_name, person)
     1..=5 => pay(id, booking, amount, person)
-    6 => promotion(id, amount, later, Restrictions { transferable: true, sail_by: day(later + 90) })
+    6 => {
+      sail_by = day(later + rng.between(-60, 90))
+      promotion(id, amount, later, Restrictions { transferable: true, sail_by })
+    }
     7..=12 => redeem(credit, booking, if 0 < balance < amount { balance } else { amount })
     13 => swap_guest(booking, person)
     14 | 15 => move(booking, later, fare, ladder_name)

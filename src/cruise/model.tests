@@ -66,6 +66,15 @@ fn Model.ladder_refusals(self, name: Name) -> List<Refusal> {
   if @ladders.has(name) { [] } else { [:unknown_ladder(name)] }
 }
 
+// No trip sails before it's paid for, so a credit can't be spent after its last sailing either.
+pub fn last_use(terms: Credit) -> Date {
+  if terms.restrictions.sail_by is some(last) and last < terms.expires {
+    last
+  } else {
+    terms.expires
+  }
+}
+
 fn restriction_refusals(terms: Credit, berth: Berth) -> List<Refusal> {
   Restrictions { transferable, sail_by, ladders } = terms.restrictions
   var found = List<Refusal>()
@@ -131,7 +140,7 @@ pub fn Model.refusals(self, on: Date, next: Event) -> List<Refusal> {
       terms =
         @credits.get(request.credit) else return found + [Refusal.unknown_credit(request.credit)]
       left = @held(:credit(terms.id))
-      if terms.expires < on { found.push(:expired(terms.id, terms.expires)) }
+      if last_use(terms) < on { found.push(:expired(terms.id, last_use(terms))) }
       if left < request.amount { found.push(:not_enough_credit(terms.id, left)) }
       if @berths.get(request.booking) is some(berth) { found += restriction_refusals(terms, berth) }
     }
@@ -267,7 +276,7 @@ fn Model.settle(edit self, on: Date, id: Name, fare: Money, as_credit: Bool) -> 
         }
 
         place = :credit(given.id)
-        outcome = if given.expires < on { :expired(given) } else { :credit(given) }
+        outcome = if last_use(given) < on { :expired(given) } else { :credit(given) }
       }
 
       @shift(holding, Position { place, kind })
@@ -290,7 +299,7 @@ fn Model.terms_for(self, lot: Holding, berth: Berth, on: Date, as_credit: Bool) 
     terms.expires = max(terms.expires, expires)
   }
 
-  if kind == :refundable and (not as_credit or terms.expires < on) { none } else { terms }
+  if kind == :refundable and (not as_credit or last_use(terms) < on) { none } else { terms }
 }
 
 fn Model.issue(edit self, terms: Credit, from: Name, older_credits: Int) -> Credit {

@@ -1,4 +1,5 @@
 import random
+import ./credit { Restrictions }
 import ./fixtures {
   book, booked, cancel, day, line_cancel, move, pay, promotion, random_event, random_ladder,
   random_ladders, redeem, saver, standard,
@@ -121,7 +122,7 @@ fn Trial.standing(self, person: Name) -> [Money; 4] {
   for lot in @after.lots {
     Position { place, kind, .. } = lot.position
     if lot.owner != person or place is :penalty(_) { continue }
-    has_lapsed = place is :credit(id) and @after.credits[id].expires < @day
+    has_lapsed = place is :credit(id) and model.last_use(@after.credits[id]) < @day
     for at, counts in [
       place == :refund,
       kind == :refundable,
@@ -231,7 +232,13 @@ fn random_funding(edit rng: random.Rng, id: Name) -> List<Event> {
   payer: Name = if rng.chance(0.7) { "Ann" } else { "Bo" }
   var events: List<Event> = match rng.below(6) {
     0 => [pay(id, "B1", amount, payer)]
-    1 => [promotion(id, amount, expires: rng.between(40, 160)), redeem(id, "B1", amount)]
+    1 => {
+      terms = Restrictions {
+        sail_by: if rng.chance(0.7) { day(rng.between(140, 200)) } else { none },
+      }
+
+      [promotion(id, amount, rng.between(40, 300), terms), redeem(id, "B1", amount)]
+    }
     else => [
       book(id, 300, ladder: if rng.chance(0.5) { "free" } else { "locking" }),
       pay(id, id, amount, payer),
@@ -275,7 +282,7 @@ test "a quote finds those days on a booking with many kinds of money" (seed: u32
     for next in random_funding(edit rng, "N{number}") { pair.apply(number * 10, next) }
   }
 
-  if rng.chance(0.2) { pair.apply(40, line_cancel("B1")) }
+  if rng.chance(0.3) { pair.apply(40, line_cancel("B1")) }
   for as_credit in [false, true] {
     pair.check_quote(:cancel(Cancel { booking: "B1", as_credit }))
   }
