@@ -45,6 +45,8 @@ SPEC.md is a brief, so these were decided without the owner.
 - A new credit lasts, and is transferable, as the ladder of the sailing that's being left says.
 - Money from a credit goes back to that same credit, unless it's refunded. If the credit has expired
   meanwhile, its non-refundable and promotional money is lost, and stays listed under it.
+- A promotion whose `sail_by` comes before its `expires` has expired once that day has passed. The
+  order in which promotions are used still goes by `expires`.
 - When money leaves a trip that the line canceled, paid money gets a credit that lasts at least as
   long as a new one, with its old restrictions. A promotion keeps its expiry even then.
 - A credit with both kinds of paid money spends the non-refundable first.

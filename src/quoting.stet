@@ -59,7 +59,7 @@ fn receipt_row(line: Line, day: Date) -> List<Text> {
   outcome: Text = match line.outcome {
     :cash => "cash"
     :credit(credit) => "{kind_name(holding.position.kind.off_booking())} credit {credit.id} ({wording.terms(credit, day)})"
-    :expired(credit) => "lost, since credit {credit.id} expired {credit.expires}"
+    :expired(credit) => "lost, since credit {credit.id} expired {credit.last_day()}"
     :penalty => "penalty"
   }
 

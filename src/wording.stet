@@ -16,9 +16,9 @@ pub table kind_name(kind: Kind) -> Str {
 pub fn terms(credit: Credit, day: Date) -> Text {
   limits = credit.restrictions
   var text = if credit.is_expired(day) {
-    "expired {credit.expires}"
+    "expired {credit.last_day()}"
   } else {
-    "use by {credit.expires}"
+    "use by {credit.last_day()}"
   }
 
   if limits.sail_by is some(last) { text.add(", sail by {last}") }

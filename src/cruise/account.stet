@@ -186,7 +186,7 @@ fn Account.grant(edit self, day: Date, request: Promotion) {
   Promotion { id, owner, amount, expires, restrictions } = request
   credit = Credit { id, owner, expires, restrictions }
   if @credits.has(id) { fail Refusal.name_taken(id) }
-  if credit.is_expired(day) { fail Refusal.expired(id, expires) }
+  if expires < day { fail Refusal.expired(id, expires) }
   if restrictions.ladders is some(allowed) {
     for name in allowed { _ = @ladder(name) }
   }
@@ -200,7 +200,7 @@ fn Account.redeem(edit self, day: Date, request: Redeem) {
   @check_payable(day, request.booking, request.amount)
   booking = @booking(request.booking)
   credit = @credit(request.credit)
-  if credit.is_expired(day) { fail Refusal.expired(credit.id, credit.expires) }
+  if credit.is_expired(day) { fail Refusal.expired(credit.id, credit.last_day()) }
   credit.check_allows(booking.guest, booking.trip)
 
   available = @ledger.balance(:credit(request.credit))

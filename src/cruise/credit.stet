@@ -13,11 +13,15 @@ pub data Restrictions {
 pub data Credit {
   id: Name,
   owner: Name,
-  expires: Date,  // The last day on which it can be put on a booking.
+  expires: Date,  // As it was issued. An earlier `sail_by` cuts it short, so see `last_day`.
   restrictions: Restrictions,
 }
 
-pub fn Credit.is_expired(self, day: Date) -> Bool { @expires < day }
+// Returns the last day on which it can be put on a booking. No trip that it allows is left after
+// `sail_by`.
+pub fn Credit.last_day(self) -> Date { min(@expires, @restrictions.sail_by else @expires) }
+
+pub fn Credit.is_expired(self, day: Date) -> Bool { @last_day() < day }
 
 // The restrictions go on applying for as long as the credit's money is on a booking.
 pub fn Credit.check_allows(self, guest: Name, trip: Trip) {

@@ -158,7 +158,7 @@ fn turning_points(account: Account, id: Name) -> List<Date> {
   var days = trip.ladder.step_dates(trip.sails)
   for holding in account.ledger.holdings(:booking(id)) {
     credit = account.credit_behind(holding) else continue
-    if credit.expires.plus_days(1) is some(lapsed) { days.push(lapsed) }
+    if credit.last_day().plus_days(1) is some(lapsed) { days.push(lapsed) }
   }
 
   days.sort()
