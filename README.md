@@ -90,8 +90,10 @@ are defined in promises.stet beside it.
 - At each move or cancellation, promotions make no difference to how much paid money stays, how much
   is charged, or how much of the penalty it still owes. That a whole history treats each payment just
   as it would without promotions is only tested.
-- Each payment is recorded in full and keeps its owner. Its parts in bookings, credits, refunds and
-  penalties always add up to it, and agree with its trail, which is only ever added to.
+- Each payment is recorded in full, as refundable money on its booking, and keeps its owner. Its parts
+  in bookings, credits, refunds and penalties always add up to it, and agree with its trail, which is
+  only ever added to.
+- A booking has the sailing, fare and ladder that it was booked on or last moved to.
 - The booking or credit where a cent lies exists, and a credit holds only its owner's money.
 - Money never leaves a refund or a penalty.
 - Only refundable money is refunded. Nothing makes money refundable again, except that the line's
@@ -103,17 +105,21 @@ are defined in promises.stet beside it.
   has a higher penalty of its own (question 5 in NOTES.md).
 - No event lowers a booking's penalty, counting what's been charged, except that booking's
   cancellation by the guest or the line. Waiting doesn't lower it either.
-- A credit's owner, expiry and restrictions never change.
+- A promotion gets the expiry and restrictions that it was given with. A credit's owner, expiry and
+  restrictions never change. That money on a booking stays bound by its credit's terms, and goes back
+  to that credit, is only tested.
+- A credit that hasn't expired allows its owner to sail that day, on any ladder that it's good for.
 - A refused event changes nothing. No claim says which events are refused.
 
 Checked at run time: no more money leaves a place than is there.
 
-Only tested, by examples, and by random histories on random ladders. Those are compared with a
-plain model of the whole account (src/cruise/model.tests), which calls none of the library's functions.
+Only tested, by examples, and by random histories on random ladders. Those are compared with a plain
+model of the whole account (src/cruise/model.tests), which calls none of the library's functions.
 - the day on which each step begins
 - which events are refused, and why, including for a credit's expiry and restrictions
 - whose money is charged or comes back, whether as cash, credit or expired credit, and in which credit
-- that a receipt agrees with the ledger, though a move's or a cancellation's penalty is proved to
+- that a receipt and its totals agree with the ledger, though the penalty of a move or a cancellation
+  is proved to
 - quotes, which run the real event on a copy. The model is tried on every day, and a day counts as
   worse there if it leaves any one person with less, charges another of their credits, or leaves
   the booking owing more

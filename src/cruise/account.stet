@@ -35,6 +35,7 @@ pub type Account {
   claim every method {
     if fails { identical(self, old self) }
   }
+  claim every method { identical(@ladders, old @ladders) }
   claim every method { @ledger.keeps_funds_of(old @ledger) }
   // Only a move or the guest's cancellation charges a penalty.
   claim every method except [apply, cancel, move, release, post] {
@@ -64,7 +65,7 @@ pub fn Account.apply(edit self, day: Date, event: Event) -> Receipt {
   // Money enters the ledger as what it is, in full, and under its owner's name.
   claim if succeeds and event is :pay(paid) {
     @ledger.funds.get(paid.id) is some(new)
-      and not new.is_promotion()
+      and new.start == Position { place: :booking(paid.booking), kind: :refundable }
       and new.amount == paid.amount
       and new.owner == paid.payer
   }
@@ -74,6 +75,21 @@ pub fn Account.apply(edit self, day: Date, event: Event) -> Receipt {
       and new.is_promotion()
       and new.amount == given.amount
       and new.owner == given.owner
+  }
+
+  claim if succeeds and event is :promotion(given) {
+    @credits.get(given.id) is some(new)
+      and new.expires == given.expires
+      and new.restrictions == given.restrictions
+  }
+
+  // Penalties are worked out on the trip that was asked for, which only a move changes.
+  claim if succeeds and event is :book(request) {
+    @is_on_trip(request.booking, request.sails, request.fare, @ladders.get(request.ladder))
+  }
+
+  claim every id, was in old @bookings {
+    (event is :move(request) and request.booking == id) or @bookings.get(id)?.trip == was.trip
   }
 
   // Only a booking's own cancellation lowers its penalty, counting what's charged along the way.

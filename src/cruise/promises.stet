@@ -31,6 +31,17 @@ spec fn settles(event: Event, id: Name) -> Bool {
   }
 }
 
+spec fn Account.is_on_trip(
+  self,
+  id: Name,
+  sails: Date,
+  fare: Amount,
+  ladder: read Ladder?,
+) -> Bool {
+  trip = @bookings.get(id)?.trip else return false
+  trip.sails == sails and trip.fare == fare and ladder == trip.ladder
+}
+
 // What canceling a booking has to take from its money: the penalty, as far as the money goes.
 spec fn Account.cost(self, day: Date, id: Name, counted: Counted) -> Money {
   booking = @bookings.get(id) else return 0
@@ -74,6 +85,7 @@ spec fn Account.has_moved(
   was = earlier.bookings.get(id) else return false
   now = @bookings.get(id) else return false
   fare = request.fare else was.trip.fare
+  ladder = earlier.ladders.get(request.ladder else was.trip.ladder.name)
   charged = max(earlier.cost(day, id, :everything) - fare, 0)
   from_paid = max(earlier.cost(day, id, :paid_only) - fare, 0)
 
@@ -81,6 +93,7 @@ spec fn Account.has_moved(
     and penalties(receipt.lines) == charged
     and now.charged == was.charged + charged
     and now.status == :active
+    and @is_on_trip(id, request.sails, fare, ladder)
     and now.carried == max(was.penalty(day) - charged, 0)
     and now.carried_on_paid == was.penalty_on_paid(day) - from_paid
 }
