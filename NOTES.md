@@ -17,6 +17,22 @@ SPEC.md is a brief, so these were decided without the owner.
    cash that it spared would be the promotion in another form. So a guest who moves to a cheap fare,
    pays more later and then cancels can lose the promotion and also pay the whole penalty in money.
    The kinder way is to give the promotion back then, but that would undo a penalty already charged.
+6. **May a non-refundable credit pay a penalty in place of cash?** Yes, since it's paid money. So a
+   guest who has paid 1,000 and owes 500 can add a credit of 500 just before canceling, and get all
+   1,000 back in cash. Charging cash first, as with promotions, would stop that.
+7. **Do two payers share a penalty?** No, it's taken in turn. If Ann and then Ben pay 1,000 each and the
+   penalty is 1,000, Ann loses all of hers and Ben none. The other way is to split it in proportion.
+8. **Does a refundable credit keep its expiry on a credit-only fare?** Yes, so canceling after that
+   date loses all of it. Had the guest cashed it out and paid with the cash, she'd get a new credit.
+   The other way is to give her a new one here too.
+9. **Does a promotion get more time when the line cancels?** No. One that expired while it was on the
+   booking is lost when the guest takes her money back. The other way is to renew it, like paid money.
+10. **Is a penalty that travels ever charged if the guest sails?** No. A guest who owes the whole fare
+    two days out can move to a later sailing and take it at no cost. The other way is to charge it at
+    the move.
+11. **Which of two promotions is used first?** The one whose `expires` is sooner, even if the other's
+    `sail_by` ends it earlier, so the guest can get back the one with less time left. Going by the
+    earlier date would be kinder, but would divide cancellations that are already recorded differently.
 
 ## Rules that must always hold
 1. Promotional credit never turns into cash. Over a whole history, it makes no difference to how much
@@ -45,8 +61,7 @@ SPEC.md is a brief, so these were decided without the owner.
 - A new credit lasts, and is transferable, as the ladder of the sailing that's being left says.
 - Money from a credit goes back to that same credit, unless it's refunded. If the credit has expired
   meanwhile, its non-refundable and promotional money is lost, and stays listed under it.
-- A promotion whose `sail_by` comes before its `expires` has expired once that day has passed. The
-  order in which promotions are used still goes by `expires`.
+- A promotion whose `sail_by` comes before its `expires` has expired once that day has passed.
 - When money leaves a trip that the line canceled, paid money gets a credit that lasts at least as
   long as a new one, with its old restrictions. A promotion keeps its expiry even then.
 - A credit with both kinds of paid money spends the non-refundable first.
