@@ -31,7 +31,7 @@ In that history, Ann has rebooked three times and now wants cash. The last comma
     The last day to do it is 2027-08-14.
 
 Without `--on`, the day is today. The command never changes the file. It exits with 1 if the history
-or the request is refused, and with 2 for a wrong command line.
+or the request is refused, with 2 for a wrong command line, and with 101 if its output can't be written.
 
 ## The history file
 
@@ -56,6 +56,9 @@ Events are in date order. Each has a `date`, an `event`, and these fields (`?` m
 | `line_cancel` | `booking` | The line cancels. The guest's next `move` or `cancel` has no penalty. |
 | `cancel` | `booking`, `as_credit?` | Charges the penalty and returns the rest. With `as_credit`, cash is taken as refundable credit. |
 | `cash_out` | `credit` | Refunds a credit's refundable money, even after it expires. |
+
+Two people who share a cabin should have a booking each. On one booking they don't share a penalty:
+the money that was there first bears it.
 
 The credits that a booking B gives rise to are named `FCC-B-1`, `FCC-B-2` and so on.
 [NOTES.md](NOTES.md) has the finer rules.

@@ -33,3 +33,10 @@ expect_line 'Penalties  *200.00' statement long.json
 expect_line 'now  *800.00  booking B20000' trace long.json
 expect_line 'returns 799.99 in cash' quote-cancel long.json B20000
 expect_line 'returns 300.00 in cash' quote-move long.json B20000 9999-12-30 --fare 500
+
+# Output that can't be written has its own exit code.
+if [ -w /dev/full ]; then
+  code=0
+  "$PROGRAM" statement long.json > /dev/full 2> out || code=$?
+  [ "$code" -eq 101 ] || { echo "a full disk: expected exit code 101, but got $code"; exit 1; }
+fi
