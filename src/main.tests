@@ -93,13 +93,19 @@ test "a quote points out cash that's waiting in a credit" with scenarios {
   })
 }
 
-// The file `in` has the example's ladders, a fare of 4,000 with 500 paid, and then these events.
-fn with_deposit(more: [Str], scene: fn()) {
-  start = `"events": [{"date": "2027-01-08", "event": "book", "booking": "B", "guest": "Ann", `
-    + `"sails": "2027-06-01", "fare": 4000, "ladder": "standard"}, `
-    + `{"date": "2027-01-08", "event": "pay", "id": "P1", "booking": "B", "payer": "Ann", "amount": 500}, `
-  text = example.cut_text(`"events"`).0 + start + more.join(", ") + `]}`
+// The file `in` has the example's ladders, and these events in place of its own.
+fn with_events(events: [Str], scene: fn()) {
+  text = example.cut_text(`"events"`).0 + `"events": [` + events.join(", ") + `]}`
   scenarios.run(main, autostart: false, files: [("in", text)], scene)
+}
+
+// The history is a fare of 4,000 with 500 paid, and then these events.
+fn with_deposit(more: [Str], scene: fn()) {
+  start: List<Str> = [
+    `{"date": "2027-01-08", "event": "book", "booking": "B", "guest": "Ann", "sails": "2027-06-01", "fare": 4000, "ladder": "standard"}`,
+    `{"date": "2027-01-08", "event": "pay", "id": "P1", "booking": "B", "payer": "Ann", "amount": 500}`,
+  ]
+  with_events(start + more, scene)
 }
 
 test "a promotion that pays a penalty doesn't come back as cash, and the agent is told"
@@ -182,6 +188,23 @@ test "a credit is lost once its last sailing date has passed" with scenarios {
     ("statement in --on 2027-07-01", "Lost in expired credits    0.00       100.00\n"),
   )
   with_deposit(events, () => { expect run_command(command).stdout.contains(expected) })
+}
+
+test "the promotion that has to be used sooner pays the penalty" with scenarios {
+  events = [
+    `{"date": "2027-01-08", "event": "book", "booking": "B", "guest": "Ann", "sails": "2027-06-01", "fare": 2000, "ladder": "standard"}`,
+    `{"date": "2027-01-08", "event": "promotion", "id": "YEAR", "owner": "Ann", "amount": 500, "expires": "2027-12-31"}`,
+    `{"date": "2027-01-08", "event": "promotion", "id": "SPRING", "owner": "Ann", "amount": 500, "expires": "2028-12-31", "restrictions": {"sail_by": "2027-06-30"}}`,
+    `{"date": "2027-01-08", "event": "redeem", "credit": "YEAR", "booking": "B", "amount": 500}`,
+    `{"date": "2027-01-08", "event": "redeem", "credit": "SPRING", "booking": "B", "amount": 500}`,
+  ]
+  with_events(events, () => {
+    expect run_command("quote-cancel in B --on 2027-03-10").stdout.lines()[..3] == [
+      "Canceling B on 2027-03-10 returns 500.00 in credit.",
+      "  500.00  Ann's SPRING  penalty",
+      "  500.00  Ann's YEAR    promotional credit YEAR (use by 2027-12-31, not transferable)",
+    ]
+  })
 }
 
 test "a name can't send control codes to the terminal" with scenarios {

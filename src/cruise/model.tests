@@ -243,8 +243,8 @@ fn Model.settle(edit self, on: Date, id: Name, fare: Money, as_credit: Bool) -> 
 
   queue = @lots_in(:booking(id)).sorted_by(lot => {
     Position { kind, via, .. } = lot.position
-    expires = if via is some(origin) { @credits[origin].expires } else { on }
-    (kind == :promotional, kind == :refundable, via is none, expires)
+    use_by = if via is some(origin) { last_use(@credits[origin]) } else { on }
+    (kind == :promotional, kind == :refundable, via is none, use_by)
   })
 
   older_credits = @credits.size

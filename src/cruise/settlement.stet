@@ -27,12 +27,12 @@ fn Stake.kind(self) -> Kind { @holding.position.kind }
 
 pub spec fn Stake.is_paid(self) -> Bool { @kind() != :promotional }
 
-// Within a turn, what expires soonest goes first, and then what reached the booking first.
+// Within a turn, what has to be used soonest goes first, and then what reached the booking first.
 fn in_turn(stakes: [Stake]) -> List<Stake> {
   claim is_permutation(result, stakes)
   claim every at in 1..result.size { result[at - 1].is_paid() or not result[at].is_paid() }
 
-  stakes.sorted_by(stake => (turn(stake.kind()), stake.origin?.expires else end_of_calendar))
+  stakes.sorted_by(stake => (turn(stake.kind()), stake.origin?.last_day() else end_of_calendar))
 }
 
 // Keeps up to `keep` on the booking, takes a penalty, and returns the rest. The penalty is up to

@@ -33,6 +33,14 @@ test "money that expires soonest is used first, and promotions last" {
   ]
 }
 
+test "promotions go by their last day of use, and then in the order that they came" {
+  // All three must sail by day 500.
+  soon = hundred(:promotional, credit_until(499))
+  first = hundred(:promotional, credit_until(900))
+  second = hundred(:promotional, credit_until(500))
+  expect in_turn([first, second, soon]) == [soon, first, second]
+}
+
 test "a new credit takes its terms from the ladder" {
   terms = Restrictions { transferable: true }
   expect hundred(:locked).form(saver_booking(), day(0), false) == :new_credit(day(90), terms)
