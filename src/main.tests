@@ -172,17 +172,18 @@ test "a quote explains a worse day that its totals don't show" with scenarios {
   })
 }
 
-test "a credit is lost once its last sailing date has passed" with scenarios {
+test "a credit is lost once its last sailing date has passed, apart from what's renewed"
+    with scenarios {
   events = [
     `{"date": "2027-01-08", "event": "promotion", "id": "GIFT", "owner": "Ann", "amount": 300, "expires": "2028-12-31", "restrictions": {"sail_by": "2027-06-30"}}`,
     `{"date": "2027-01-08", "event": "redeem", "credit": "GIFT", "booking": "B", "amount": 200}`,
     `{"date": "2027-05-01", "event": "line_cancel", "booking": "B"}`,
   ]
   (command, expected) = each(
-    ("quote-cancel in B --on 2027-06-30", "Waiting makes this worse from 2027-07-01:\n"),
+    ("quote-cancel in B --on 2027-06-30", "Waiting doesn't make this worse.\n"),
     ("quote-cancel in B --on 2027-06-30", "returns 500.00 in cash and 200.00 in credit.\n"),
-    ("quote-cancel in B --on 2027-07-01", "returns 500.00 in cash.\n"),
-    ("quote-cancel in B --on 2027-07-01", "lost, since credit GIFT expired 2027-06-30\n"),
+    ("quote-cancel in B --on 2027-07-01", "returns 500.00 in cash and 200.00 in credit.\n"),
+    ("quote-cancel in B --on 2027-07-01", "FCC-B-1 (use by 2028-07-01, sail by 2028-07-01, "),
     ("statement in --on 2027-06-30", "GIFT for Ann: use by 2027-06-30, sail by 2027-06-30"),
     ("statement in --on 2027-07-01", "GIFT for Ann: expired 2027-06-30, sail by 2027-06-30"),
     ("statement in --on 2027-07-01", "Lost in expired credits    0.00       100.00\n"),
@@ -203,6 +204,164 @@ test "the promotion that has to be used sooner pays the penalty" with scenarios 
       "Canceling B on 2027-03-10 returns 500.00 in credit.",
       "  500.00  Ann's SPRING  penalty",
       "  500.00  Ann's YEAR    promotional credit YEAR (use by 2027-12-31, not transferable)",
+    ]
+  })
+}
+
+const short_promotion = `"expires": "2027-01-31", "restrictions": {"sail_by": "2027-09-30"}`
+const line_cancels = `{"date": "2027-08-20", "event": "line_cancel", "booking": "B"}`
+const ann_cancels = `{"date": "2027-08-20", "event": "cancel", "booking": "B"}`
+
+// Ann pays a fare of 4,000 with 3,500 and 500 of promotion G, which is 600 and has these terms.
+fn with_promotion(terms: Str, more: [Str], scene: fn()) {
+  given = `{"date": "2027-01-08", "event": "promotion", "id": "G", "owner": "Ann", "amount": 600, `
+    + terms
+    + `}`
+  start: List<Str> = [
+    `{"date": "2027-01-08", "event": "book", "booking": "B", "guest": "Ann", "sails": "2027-09-01", "fare": 4000, "ladder": "standard"}`,
+    `{"date": "2027-01-08", "event": "pay", "id": "P", "booking": "B", "payer": "Ann", "amount": 3500}`,
+    given,
+    `{"date": "2027-01-08", "event": "redeem", "credit": "G", "booking": "B", "amount": 500}`,
+  ]
+  with_events(start + more, scene)
+}
+
+test "a quote shows an expired promotion renewed, once the line has canceled" with scenarios {
+  with_promotion(short_promotion, [line_cancels], () => {
+    expect run_command("quote-cancel in B --on 2027-08-20").stdout.lines() == [
+      "Canceling B on 2027-08-20 returns 3,500.00 in cash and 500.00 in credit.",
+      "  3,500.00  Ann's P  cash",
+      "    500.00  Ann's G  promotional credit FCC-B-1 (use by 2028-08-20, sail by 2028-08-20, not transferable)",
+      "",
+      "Waiting doesn't make this worse.",
+    ]
+  })
+}
+
+test "only the part of a promotion that was on the trip is renewed" with scenarios {
+  with_promotion(short_promotion, [line_cancels, ann_cancels], () => {
+    expect run_command("statement in --on 2027-08-20").stdout.lines()[4..12] == [
+      "Credit G for Ann: expired 2027-01-31, sail by 2027-09-30, not transferable",
+      "  100.00  Ann's G  promotional",
+      "",
+      "Credit FCC-B-1 for Ann: use by 2028-08-20, sail by 2028-08-20, not transferable",
+      "  500.00  Ann's G  promotional",
+      "",
+      "Refunded",
+      "  3,500.00  Ann's P",
+    ]
+  })
+}
+
+test "a renewed promotion can't be cashed out, or pay for a later trip or another guest"
+    with scenarios {
+  late = `{"date": "2027-09-01", "event": "book", "booking": "L", "guest": "Ann", "sails": "2028-08-21", "fare": 2000, "ladder": "standard"}`
+  other = `{"date": "2027-09-01", "event": "book", "booking": "O", "guest": "Ben", "sails": "2028-08-20", "fare": 2000, "ladder": "standard"}`
+  (tried, reason) = each(
+    (
+      `{"date": "2027-09-01", "event": "cash_out", "credit": "FCC-B-1"}`,
+      "holds no refundable money",
+    ),
+    (
+      `{"date": "2027-09-01", "event": "redeem", "credit": "FCC-B-1", "booking": "L", "amount": 500}`,
+      "is only good for sailings through 2028-08-20",
+    ),
+    (
+      `{"date": "2027-09-01", "event": "redeem", "credit": "FCC-B-1", "booking": "O", "amount": 500}`,
+      "can only pay for Ann",
+    ),
+  )
+  with_promotion(short_promotion, [line_cancels, ann_cancels, late, other, tried], () => {
+    expect run_command("statement in --on 2027-09-01") == CommandResult {
+      exit_code: 1,
+      stderr: "cruise: events[8], on 2027-09-01: credit FCC-B-1 {reason}\n",
+    }
+  })
+}
+
+test "the guest's own cancellation doesn't renew a promotion again" with scenarios {
+  events: List<Str> = [
+    line_cancels,
+    ann_cancels,
+    `{"date": "2027-09-01", "event": "book", "booking": "C", "guest": "Ann", "sails": "2028-08-20", "fare": 2000, "ladder": "standard"}`,
+    `{"date": "2027-09-01", "event": "redeem", "credit": "FCC-B-1", "booking": "C", "amount": 500}`,
+    `{"date": "2027-09-01", "event": "cancel", "booking": "C"}`,
+  ]
+  with_promotion(short_promotion, events, () => {
+    expect run_command("trace in --on 2027-09-01").stdout.lines()[7..] == [
+      "Promotion G: 600.00, owned by Ann",
+      "  2027-01-08  600.00  into credit G",
+      "  2027-01-08  500.00  credit G -> booking B",
+      "  2027-08-20  500.00  booking B -> credit FCC-B-1",
+      "  2027-09-01  500.00  credit FCC-B-1 -> booking C",
+      "  2027-09-01  500.00  booking C -> credit FCC-B-1",
+      "  now         100.00  credit G (promotional, expired 2027-01-31, sail by 2027-09-30, not transferable)",
+      "  now         500.00  credit FCC-B-1 (promotional, use by 2028-08-20, sail by 2028-08-20, not transferable)",
+    ]
+  })
+}
+
+test "a renewed promotion doesn't share a credit with paid money on the same terms" with scenarios {
+  with_promotion(`"expires": "2027-01-31"`, [line_cancels], () => {
+    expect run_command("quote-cancel in B --as-credit --on 2027-08-20").stdout.lines()[1..3] == [
+      "  3,500.00  Ann's P  refundable credit FCC-B-1 (use by 2028-08-20, not transferable)",
+      "    500.00  Ann's G  promotional credit FCC-B-2 (use by 2028-08-20, not transferable)",
+    ]
+  })
+}
+
+test "a promotion is renewed for its sail-by date, unless that lasts as well" with scenarios {
+  (terms, expected) = each(
+    (
+      `"expires": "2028-12-31", "restrictions": {"sail_by": "2027-09-30", "ladders": ["standard"]}`,
+      "FCC-B-1 (use by 2028-08-20, sail by 2028-08-20, only for fares: standard, not transferable)",
+    ),
+    (
+      `"expires": "2028-08-20", "restrictions": {"sail_by": "2028-08-20"}`,
+      "G (use by 2028-08-20, sail by 2028-08-20, not transferable)",
+    ),
+  )
+  with_promotion(terms, [line_cancels], () => {
+    expect run_command("quote-cancel in B --on 2027-08-20").stdout
+      .contains("500.00  Ann's G  promotional credit {expected}\n")
+  })
+}
+
+test "a move renews the surplus, and what stays keeps its old terms" with scenarios {
+  with_promotion(short_promotion, [line_cancels], () => {
+    fare = each(4000, 3800, 3500)
+    expect run_command("quote-move in B 2027-10-06 --fare {fare} --on 2027-08-20")
+      == CommandResult {
+        exit_code: 1,
+        stderr: "cruise: credit G is only good for sailings through 2027-09-30\n",
+      }
+
+    expect run_command("quote-move in B 2027-09-15 --fare 3800 --on 2027-08-20").stdout.lines()[..2]
+      == [
+        "Moving B to the 2027-09-15 sailing on 2027-08-20 returns 200.00 in credit.",
+        "  200.00  Ann's G  promotional credit FCC-B-1 (use by 2028-08-20, sail by 2028-08-20, not transferable)",
+      ]
+  })
+}
+
+test "an expired promotion that was moved to another trip is lost by canceling that"
+    with scenarios {
+  moved =
+    `{"date": "2027-08-20", "event": "move", "booking": "B", "sails": "2027-09-15", "fare": 3800}`
+  with_promotion(short_promotion, [line_cancels, moved], () => {
+    expect run_command("quote-cancel in B --on 2027-08-20").stdout.lines()[1..4] == [
+      "  2,850.00  Ann's P  penalty",
+      "    650.00  Ann's P  non-refundable credit FCC-B-2 (use by 2028-08-20, not transferable)",
+      "    300.00  Ann's G  lost, since credit G expired 2027-01-31",
+    ]
+  })
+}
+
+test "an expired promotion is lost if the line never canceled" with scenarios {
+  with_promotion(short_promotion, [], () => {
+    expect run_command("quote-cancel in B --on 2027-03-01").stdout.lines()[1..3] == [
+      "  3,500.00  Ann's P  cash",
+      "    500.00  Ann's G  lost, since credit G expired 2027-01-31",
     ]
   })
 }

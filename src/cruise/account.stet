@@ -200,7 +200,7 @@ fn Account.pay(edit self, day: Date, request: Pay) {
 
 fn Account.grant(edit self, day: Date, request: Promotion) {
   Promotion { id, owner, amount, expires, restrictions } = request
-  credit = Credit { id, owner, expires, restrictions }
+  credit = Credit { id, owner, expires, restrictions, is_promotional: true }
   if @credits.has(id) { fail Refusal.name_taken(id) }
   if expires < day { fail Refusal.expired(id, expires) }
   if restrictions.ladders is some(allowed) {

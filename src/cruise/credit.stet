@@ -15,6 +15,7 @@ pub data Credit {
   owner: Name,
   expires: Date,  // As it was issued. An earlier `sail_by` cuts it short, so see `last_day`.
   restrictions: Restrictions,
+  is_promotional: Bool = false,  // A credit holds promotional money or paid money, and never both.
 }
 
 // Returns the last day on which it can be put on a booking. No trip that it allows is left after

@@ -185,7 +185,7 @@ pub fn Model.apply(edit self, on: Date, next: Event) -> List<Line> {
     }
     :promotion(new) => {
       event.Promotion { id, owner, amount, expires, restrictions } = new
-      @credits[id] = Credit { id, owner, expires, restrictions }
+      @credits[id] = Credit { id, owner, expires, restrictions, is_promotional: true }
       position = Position { place: :credit(id), kind: :promotional }
       @add(Holding { source: id, owner, position, amount })
     }
@@ -295,8 +295,11 @@ fn Model.terms_for(self, lot: Holding, berth: Berth, on: Date, as_credit: Bool) 
   restrictions = Restrictions { transferable: leaving.credit_transferable }
   var terms = Credit { id: "unnamed", owner: lot.owner, expires, restrictions }
   if via is some(origin) { terms = @credits[origin] }
-  if berth.status == :canceled_by_line and kind != :promotional {
+  if berth.status == :canceled_by_line {
     terms.expires = max(terms.expires, expires)
+    if kind == :promotional and terms.restrictions.sail_by is some(last) and last < expires {
+      terms.restrictions.sail_by = expires
+    }
   }
 
   if kind == :refundable and (not as_credit or last_use(terms) < on) { none } else { terms }

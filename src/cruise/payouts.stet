@@ -103,7 +103,8 @@ fn Account.release(edit self, day: Date, id: Name, keep: Amount, as_credit: Bool
   Receipt { lines }
 }
 
-// Says where the money that leaves a booking goes, and issues the credits that it needs.
+// Says where the money that leaves a booking goes, and issues the credits that it needs. Promotions
+// are the last shares, so their credits are numbered after those for paid money.
 fn Account.receipt_lines(
   edit self,
   day: Date,
@@ -154,7 +155,14 @@ fn Account.receipt_lines(
         :credit(origin)
       }
       :new_credit(expires, restrictions) => {
-        credit = Credit { id: @next_credit_id(id), owner: whole.owner, expires, restrictions }
+        credit = Credit {
+          id: @next_credit_id(id),
+          owner: whole.owner,
+          expires,
+          restrictions,
+          is_promotional: not whole.is_paid(),
+        }
+
         :credit(@issue(credit, edit issued))
       }
     }

@@ -5,26 +5,31 @@ import ./account { Account }
 import ./event { Event }
 import ./fixtures { booked, cancel, day, line_cancel, move, pay, promotion, random_event, redeem }
 
-// The same history twice. `bare` is never given a promotion.
+// The same history twice. `bare` never spends a promotion. It's only given one where the other has
+// one renewed, to take up the same name, so that their later credits are numbered alike.
 data Twins { promoted: Account, bare: Account }
 
 fn Twins.new() -> Twins { Twins { promoted: booked([]), bare: booked([]) } }
 
 fn Twins.apply(edit self, on: Date, next: Event) {
+  older_credits = @promoted.credits.size
   receipt = @promoted.apply(on, next) catch _ { return }
   is_promotional = match next {
     :promotion(_) => true
-    :redeem(request) => @promoted.ledger.funds.get(request.credit)?.is_promotion() else false
+    :redeem(request) => @promoted.credit(request.credit).is_promotional
     else => false
   }
 
   if not is_promotional {
     expect receipt.lines.filter(line => line.holding.position.kind != :promotional)
       == @bare.apply(on, next).lines
+    for issued in @promoted.credits.values()[older_credits..] {
+      if issued.is_promotional { _ = @bare.apply(on, promotion(issued.id, 1, expires: 9999)) }
+    }
   }
 
   expect @promoted.ledger.funds.values().filter(fund => not fund.is_promotion())
-    == @bare.ledger.funds.values()
+    == @bare.ledger.funds.values().filter(fund => not fund.is_promotion())
 }
 
 test "promotions make no difference to any payment in a random history" (seed: u32) {

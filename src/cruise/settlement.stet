@@ -98,9 +98,8 @@ pub fn Stake.form(self, booking: Booking, day: Date, as_credit: Bool) -> Form {
   claim if result is :same_credit(credit) { @origin == credit }
   claim if result is :new_credit(expires, restrictions) and @origin is some(origin) {
     booking.status == :canceled_by_line
-      and @kind() != :promotional
-      and restrictions == origin.restrictions
-      and expires > origin.expires
+      and restrictions == Restrictions { ..origin.restrictions, sail_by: restrictions.sail_by }
+      and expires >= origin.expires
   }
 
   is_refundable = @kind() == :refundable
@@ -111,8 +110,12 @@ pub fn Stake.form(self, booking: Booking, day: Date, as_credit: Bool) -> Form {
   origin = @origin
     else return :new_credit(expires, Restrictions { transferable: ladder.credit_transferable })
 
-  if booking.status == :canceled_by_line and @kind() != :promotional and origin.expires < expires {
-    return :new_credit(expires, origin.restrictions)
+  if booking.status == :canceled_by_line and origin.last_day() < expires {
+    sail_by = origin.restrictions.sail_by.map(last => max(last, expires))
+    return :new_credit(max(origin.expires, expires), Restrictions {
+      ..origin.restrictions,
+      sail_by,
+    })
   }
 
   if is_refundable and origin.is_expired(day) { :cash } else { :same_credit(origin) }

@@ -64,5 +64,22 @@ test "the line's cancellation gives paid money more time, and never less" {
   expect hundred(:non_refundable, short).form(dropped, day(0), false)
     == :new_credit(day(90), short.restrictions)
   expect hundred(:non_refundable, long).form(dropped, day(0), false) == :same_credit(long)
-  expect hundred(:promotional, short).form(dropped, day(0), false) == :same_credit(short)
+}
+
+test "the line's cancellation moves each of a promotion's dates up to the new date" {
+  var dropped = saver_booking()
+  dropped.cancel_by_line()  // On day 0, the new date is day 90.
+  (expires, sail_by) = (each(-1, 89, 90, 91), each(-1, 89, 90, 91))
+  restrictions = Restrictions { sail_by: day(sail_by), ladders: ["saver"] }
+  gift = Credit { ..credit_until(expires), restrictions, is_promotional: true }
+  expected: Form = if expires >= 90 and sail_by >= 90 {
+    :same_credit(gift)
+  } else {
+    :new_credit(day(max(expires, 90)), Restrictions {
+      ..restrictions,
+      sail_by: day(max(sail_by, 90)),
+    })
+  }
+
+  expect hundred(:promotional, gift).form(dropped, day(0), each(false, true)) == expected
 }

@@ -13,8 +13,8 @@ Payment VISA-1: 1,200.00, owned by Ann
 Promotion COMEBACK: 200.00, owned by Ann
   2026-03-20  200.00  into credit COMEBACK
   2026-04-01  200.00  credit COMEBACK -> booking CARIB
-  2027-08-02  200.00  booking CARIB -> credit COMEBACK
-  now         200.00  credit COMEBACK (promotional, expired 2027-01-31, sail by 2027-12-31, not transferable)
+  2027-08-02  200.00  booking CARIB -> credit FCC-CARIB-3
+  now         200.00  credit FCC-CARIB-3 (promotional, use by 2028-08-02, sail by 2028-08-02, not transferable)
 
 Payment AMEX-2: 1,700.00, owned by Ben
   2026-06-15  1,700.00  into booking CARIB
