@@ -24,6 +24,24 @@ pub fn Credit.last_day(self) -> Date { min(@expires, @restrictions.sail_by else 
 
 pub fn Credit.is_expired(self, day: Date) -> Bool { @last_day() < day }
 
+// Says whether the two differ only in name, or in how they list the same ladders.
+pub fn Credit.has_terms_of(self, other: Credit) -> Bool {
+  (mine, theirs) = (@restrictions, other.restrictions)
+  @owner == other.owner
+    and @expires == other.expires
+    and @is_promotional == other.is_promotional
+    and mine.transferable == theirs.transferable
+    and mine.sail_by == theirs.sail_by
+    and mine.covers_ladders_of(theirs)
+    and theirs.covers_ladders_of(mine)
+}
+
+fn Restrictions.covers_ladders_of(self, other: Restrictions) -> Bool {
+  allowed = @ladders else return true
+  wanted = other.ladders else return false
+  wanted.all(name => allowed.has(name))
+}
+
 // The restrictions go on applying for as long as the credit's money is on a booking.
 pub fn Credit.check_allows(self, guest: Name, trip: Trip) {
   // A credit that hasn't expired is worth something: it pays for its owner to sail that very day.

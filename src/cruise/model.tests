@@ -310,9 +310,21 @@ fn Model.issue(edit self, terms: Credit, from: Name, older_credits: Int) -> Cred
   loop {
     named = Credit { ..terms, id: "FCC-{from}-{number}" }
     if not @credits.has(named.id) { @credits[named.id] = named }
-    if @credits.values()[older_credits..].has(named) { return named }
+    for issued in @credits.values()[older_credits..] {
+      if tidied(issued) == tidied(named) { return issued }
+    }
+
     number += 1
   }
+}
+
+fn tidied(take terms: Credit) -> Credit {
+  if edit terms.restrictions.ladders is some(names) {
+    names.sort()
+    names.dedup()
+  }
+
+  terms
 }
 
 fn Model.relabel(edit self, id: Name, from: Kind, to: Kind) {

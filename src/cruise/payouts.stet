@@ -202,11 +202,9 @@ fn Account.issue(edit self, credit: Credit, edit issued: List<Credit>) -> Credit
   proved require every each in issued { @credits.get(each.id) == each }
 
   claim every each in issued { @credits.get(each.id) == each }
-  claim result == Credit { ..credit, id: result.id } and @credits.get(result.id) == result
+  claim result.has_terms_of(credit) and @credits.get(result.id) == result
 
-  if issued.first_where(each => each == Credit { ..credit, id: each.id }) is some(same) {
-    return same
-  }
+  if issued.first_where(each => each.has_terms_of(credit)) is some(same) { return same }
 
   @credits[credit.id] = credit
   issued.push(credit)
