@@ -1,7 +1,8 @@
 #!/bin/sh
-# Runs a long history through the built program, $PROGRAM: one payment, rebooked 20,000 times.
+# Runs long histories through the built program, $PROGRAM.
 set -eu
 
+# One payment is rebooked 20,000 times.
 awk 'function event(kind, booking, rest) {
   printf "%s{\"date\": \"2020-01-01\", \"event\": \"%s\", \"booking\": \"B%d\", %s}\n",
     comma, kind, booking, rest
@@ -33,6 +34,23 @@ expect_line 'Penalties  *200.00' statement long.json
 expect_line 'now  *800.00  booking B20000' trace long.json
 expect_line 'returns 799.99 in cash' quote-cancel long.json B20000
 expect_line 'returns 300.00 in cash' quote-move long.json B20000 9999-12-30 --fare 500
+
+# The line cancels a trip that holds 2,000 promotions, and no two are renewed on the same terms.
+awk 'BEGIN {
+  on = "\"date\": \"2020-01-01\", \"event\""
+  print "{\"ladders\": [{\"name\": \"free\", \"credit_months\": 36000, \"steps\": []}], \"events\": ["
+  printf "{%s: \"book\", \"booking\": \"B\", \"guest\": \"Ann\", ", on
+  print "\"sails\": \"2020-06-01\", \"fare\": 2000, \"ladder\": \"free\"},"
+  for (n = 1; n <= 2000; n++) {
+    printf "{%s: \"promotion\", \"id\": \"G%d\", \"owner\": \"Ann\", \"amount\": 1, ", on, n
+    printf "\"expires\": \"%d-01-01\", \"restrictions\": {\"sail_by\": \"%d-01-01\"}},\n", 6000 + n, 2020 + n
+    printf "{%s: \"redeem\", \"credit\": \"G%d\", \"booking\": \"B\", \"amount\": 1},\n", on, n
+  }
+  printf "{%s: \"line_cancel\", \"booking\": \"B\"}]}\n", on
+}' > renewals.json
+
+expect_line 'G2000  *promotional credit FCC-B-2000 ' quote-cancel renewals.json B --on 2020-01-01
+expect_line 'returns 1,999.00 in credit' quote-move renewals.json B 2020-07-01 --fare 1 --on 2020-01-01
 
 # Output that can't be written has its own exit code.
 if [ -w /dev/full ]; then

@@ -152,10 +152,13 @@ fn deadline(account: Account, request: Request) -> Date? {
   sailings.min()
 }
 
-// An offer can only get worse when a step of the ladder begins or a credit runs out.
+// An offer can only get worse when a step of the ladder begins or a credit runs out. A trip that
+// the line canceled has no penalty, and renews any credit that has run out.
 fn turning_points(account: Account, id: Name) -> List<Date> {
-  trip = account.booking(id).trip
-  var days = trip.ladder.step_dates(trip.sails)
+  booking = account.booking(id)
+  if booking.status == :canceled_by_line { return [] }
+
+  var days = booking.trip.ladder.step_dates(booking.trip.sails)
   for holding in account.ledger.holdings(:booking(id)) {
     credit = account.credit_behind(holding) else continue
     if credit.last_day().plus_days(1) is some(lapsed) { days.push(lapsed) }
