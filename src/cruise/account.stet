@@ -5,7 +5,7 @@ import time { Date }
 import ./booking { Booking, Trip }
 import ./credit { Credit }
 import ./event { Book, Cancel, CashOut, Event, LineCancel, Move, Pay, Promotion, Redeem, SwapGuest }
-import ./fund { Counted, Place, Position }
+import ./fund { Counted, Kind, Place, Position }
 import ./ladder { Ladder }
 import ./ledger { Holding, Ledger }
 import ./money { Amount, Money, PositiveAmount }
@@ -22,7 +22,7 @@ pub type Account {
   pub readonly ledger: Ledger = Ledger(),
 }
   // Every cent lies in a booking or a credit that exists, or was refunded or charged. A credit only
-  // holds its owner's money.
+  // holds its owner's money, and never both promotional and paid money.
   claim every _, each in @ledger.funds {
     every position, _ in each.balances { is_real(position, each.owner, @bookings, @credits) }
   }
@@ -103,6 +103,13 @@ pub fn Account.apply(edit self, day: Date, event: Event) -> Receipt {
   }
 
   claim if succeeds and event is :move(request) { @has_moved(old self, day, request, result) }
+
+  // Money comes back on its credit's terms, and only the line's cancellation gives it more time.
+  claim every id: Name {
+    if succeeds and settles(event, id) {
+      every line in result.lines { (old self).honors_terms(day, id, line) }
+    }
+  }
 
   // No other event charges a booking, or changes what its paid money owes unless the line cancels.
   claim every id, was in old @bookings {

@@ -24,8 +24,16 @@ pub fn Credit.last_day(self) -> Date { min(@expires, @restrictions.sail_by else 
 
 pub fn Credit.is_expired(self, day: Date) -> Bool { @last_day() < day }
 
+pub spec fn Credit.is_good_for(self, ladder: Name) -> Bool {
+  @restrictions.ladders?.has(ladder) != false
+}
+
 // Says whether the two differ only in name, or in how they list the same ladders.
 pub fn Credit.has_terms_of(self, other: Credit) -> Bool {
+  claim if result {
+    every name: Name { @is_good_for(name) == other.is_good_for(name) }
+  }
+
   (mine, theirs) = (@restrictions, other.restrictions)
   @owner == other.owner
     and @expires == other.expires

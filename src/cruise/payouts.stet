@@ -3,6 +3,10 @@ part of account
 
 fn Account.cancel(edit self, day: Date, request: Cancel) -> Receipt {
   claim if succeeds { @has_canceled(old self, day, request.booking, result) }
+  claim if succeeds {
+    every line in result.lines { (old self).honors_terms(day, request.booking, line) }
+  }
+
   claim @spares_other_bookings(old self, request.booking)
 
   id = request.booking
@@ -15,6 +19,10 @@ fn Account.cancel(edit self, day: Date, request: Cancel) -> Receipt {
 
 fn Account.move(edit self, day: Date, request: Move) -> Receipt {
   claim if succeeds { @has_moved(old self, day, request, result) }
+  claim if succeeds {
+    every line in result.lines { (old self).honors_terms(day, request.booking, line) }
+  }
+
   claim @spares_other_bookings(old self, request.booking)
 
   id = request.booking
@@ -71,6 +79,7 @@ fn Account.release(edit self, day: Date, id: Name, keep: Amount, as_credit: Bool
   proved require @bookings.has(id)
 
   claim @has_settled(old self, day, id, keep)
+  claim every line in result.lines { (old self).honors_terms(day, id, line) }
   claim @spares_other_bookings(old self, id) and identical(@bookings, old @bookings)
   claim penalties(result.lines) == max((old self).cost(day, id, :everything) - keep, 0)
   claim paid_penalties(result.lines) == max((old self).cost(day, id, :paid_only) - keep, 0)
@@ -113,14 +122,16 @@ fn Account.receipt_lines(
   as_credit: Bool,
 ) -> List<Line> {
   proved require every share in shares { @is_on(id, share.stake.holding) }
+  proved require every share in shares { @is_origin_of(share.stake) }
+
+  proved require @bookings.has(id)
   proved require every share in shares {
-    if share.stake.origin is some(origin) {
-      @credits.get(origin.id)?.owner == share.stake.holding.owner
-    }
+    @bookings[id].status != :canceled_by_line or share.charged == 0
   }
 
   claim identical(self, Account { ..old self, credits: @credits })
   claim every line in result { @can_post(id, line) }
+  claim every line in result { (old self).honors_terms(day, id, line) }
   claim penalties(result) == shares.sum(share => share.charged)
   claim paid_penalties(result)
     == shares.sum(share => if share.stake.is_paid() { share.charged } else { 0 })
@@ -132,6 +143,7 @@ fn Account.receipt_lines(
     invariant every each in issued { @credits.get(each.id) == each }
     invariant every name, credit in old @credits { @credits.get(name) == credit }
     invariant every line in lines { @can_post(id, line) }
+    invariant every line in lines { (old self).honors_terms(day, id, line) }
     invariant every counted: Counted {
       taken(lines, id, counted) == leaving(shares[..at], id, counted)
     }

@@ -7,12 +7,19 @@ spec fn is_real(
   bookings: Map<Name, Booking>,
   credits: Map<Name, Credit>,
 ) -> Bool {
-  if position.via is some(id) and credits.get(id)?.owner != owner { return false }
+  if position.via is some(id) and not may_hold(credits, id, owner, position.kind) { return false }
   match position.place {
-    :booking(id) | :penalty(id) => bookings.has(id)
-    :credit(id) => credits.get(id)?.owner == owner
+    :booking(id) => bookings.has(id) and (position.kind != :promotional or position.via is not none)
+    :penalty(id) => bookings.has(id)
+    :credit(id) => may_hold(credits, id, owner, position.kind)
     :refund => true
   }
+}
+
+spec fn may_hold(credits: Map<Name, Credit>, id: Name, owner: Name, kind: Kind) -> Bool {
+  credits.get(id) is some(credit)
+    and credit.owner == owner
+    and credit.is_promotional == (kind == :promotional)
 }
 
 spec fn cancels(event: Event, id: Name) -> Bool {
@@ -98,6 +105,47 @@ spec fn Account.has_moved(
     and now.carried_on_paid == was.penalty_on_paid(day) - from_paid
 }
 
+// Money from a credit that comes back as credit goes to that same one, unless the line canceled
+// and it has too little time left. Then each of its dates is moved up to the new date.
+spec fn Account.is_renewed_by_rule(self, day: Date, id: Name, line: Line) -> Bool {
+  booking = @bookings.get(id) else return false
+  via = line.holding.position.via else return true
+  origin = @credits.get(via) else return false
+  given = line.credit() else return true
+  until = settlement.new_date(booking, day)
+  sail_by = origin.restrictions.sail_by
+  if booking.status != :canceled_by_line
+      or (origin.expires >= until and (sail_by else until) >= until) {
+    return given == origin
+  }
+
+  given.expires == max(origin.expires, until)
+    and given.restrictions.sail_by == sail_by.map(last => max(last, until))
+}
+
+// The line's cancellation never costs a guest her promotion, or leaves her too little time for it.
+spec fn Account.spares_promotion(self, day: Date, id: Name, line: Line) -> Bool {
+  booking = @bookings.get(id) else return false
+  if booking.status != :canceled_by_line or line.holding.is_paid() { return true }
+  line.credit() is some(given) and not given.is_expired(settlement.new_date(booking, day))
+}
+
+// Leaving a booking never changes who may use a credit's money, or on which ladders.
+spec fn Account.keeps_restrictions(self, line: Line) -> Bool {
+  via = line.holding.position.via else return true
+  origin = @credits.get(via) else return false
+  given = line.credit() else return true
+  given.owner == origin.owner
+    and given.restrictions.transferable == origin.restrictions.transferable
+    and every name: Name { given.is_good_for(name) == origin.is_good_for(name) }
+}
+
+spec fn Account.honors_terms(self, day: Date, id: Name, line: Line) -> Bool {
+  @is_renewed_by_rule(day, id, line)
+    and @spares_promotion(day, id, line)
+    and @keeps_restrictions(line)
+}
+
 spec fn Account.spares_other_bookings(self, earlier: Account, id: Name) -> Bool {
   every other: Name {
     other == id
@@ -126,10 +174,17 @@ spec fn Account.is_on(self, id: Name, holding: Holding) -> Bool {
     and @ledger.funds.get(holding.source)?.owner == holding.owner
 }
 
+spec fn Account.is_origin_of(self, stake: Stake) -> Bool {
+  Holding { owner, position, .. } = stake.holding
+  id = position.via else return stake.origin is none
+  stake.origin == @credits.get(id) and may_hold(@credits, id, owner, position.kind)
+}
+
 spec fn Account.can_post(self, id: Name, line: Line) -> Bool {
   @is_on(id, line.holding) and match line.outcome {
     :cash => line.holding.position.kind == :refundable
-    :credit(credit) | :expired(credit) => @credits.get(credit.id)?.owner == line.holding.owner
+    :credit(credit) | :expired(credit) =>
+      may_hold(@credits, credit.id, line.holding.owner, line.holding.position.kind)
     :penalty => true
   }
 }

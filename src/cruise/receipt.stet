@@ -28,6 +28,13 @@ pub fn Line.destination(self, booking: Name) -> Position {
   Position { place, kind: @holding.position.kind.off_booking() }
 }
 
+pub spec fn Line.credit(self) -> Credit? {
+  match @outcome {
+    :credit(credit) | :expired(credit) => credit
+    else => none
+  }
+}
+
 pub spec fn penalties(lines: [Line]) -> Money {
   lines.sum(line => if line.outcome is :penalty { line.holding.amount } else { 0 })
 }

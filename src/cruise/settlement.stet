@@ -89,6 +89,11 @@ pub fn divide(stakes: [Stake], keep: Amount, charge: Amount, paid_charge: Amount
   shares
 }
 
+// The day on which a new credit from this booking would expire.
+pub spec fn new_date(booking: Booking, day: Date) -> Date {
+  day.plus_months(booking.trip.ladder.credit_months) else end_of_calendar
+}
+
 // Says how a stake comes back from a booking. With `as_credit`, the guest prefers credit to cash.
 pub fn Stake.form(self, booking: Booking, day: Date, as_credit: Bool) -> Form {
   claim if result is :cash { @kind() == :refundable }
