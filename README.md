@@ -60,6 +60,9 @@ Events are in date order. Each has a `date`, an `event`, and these fields (`?` m
 Two people who share a cabin should have a booking each. On one booking they don't share a penalty:
 the money that was there first bears it.
 
+When money leaves a trip that the line canceled, a promotion with less time left than a new credit
+would have is renewed. It comes back in a new promotional credit, for the same people and ladders.
+
 The credits that a booking B gives rise to are named `FCC-B-1`, `FCC-B-2` and so on.
 [NOTES.md](NOTES.md) has the finer rules.
 
@@ -89,7 +92,8 @@ pub fn cash_back(history_json: Str, today: Date) -> (Amount, Date?) {
 
 Proved, for every call that returns. The main claims are in src/cruise/account.stet, and their terms
 are defined in promises.stet beside it.
-- A promotion is recorded as promotional, stays so, and no part of it is ever recorded as refunded.
+- A promotion is recorded as promotional, stays so however often it's renewed, and no part of it is
+  ever recorded as refunded.
 - At each move or cancellation, promotions make no difference to how much paid money stays, how much
   is charged, or how much of the penalty it still owes. That a whole history treats each payment just
   as it would without promotions is only tested.
@@ -97,7 +101,8 @@ are defined in promises.stet beside it.
   in bookings, credits, refunds and penalties always add up to it, and agree with its trail, which is
   only ever added to.
 - A booking has the sailing, fare and ladder that it was booked on or last moved to.
-- The booking or credit where a cent lies exists, and a credit holds only its owner's money.
+- The booking or credit where a cent lies exists, and a credit holds only its owner's money. It never
+  holds both promotional and paid money.
 - Money never leaves a refund or a penalty.
 - Only refundable money is refunded. Nothing makes money refundable again, except that the line's
   cancellation may unlock what's on that booking. That it does, and that a credit-only step locks the
@@ -109,8 +114,14 @@ are defined in promises.stet beside it.
 - No event lowers a booking's penalty, counting what's been charged, except that booking's
   cancellation by the guest or the line. Waiting doesn't lower it either.
 - A promotion gets the expiry and restrictions that it was given with. A credit's owner, expiry and
-  restrictions never change. That money on a booking stays bound by its credit's terms, and goes back
-  to that credit, is only tested.
+  restrictions never change. That money on a booking remembers the right credit, and stays bound by its
+  terms, is only tested.
+- On the receipt of a move or a cancellation, money from a credit that comes back as credit goes to
+  that same one, unless the line canceled the trip and the credit ends before a new one would. Then its
+  expiry and any sail-by date are each moved up to that day, if they're earlier. Who may use it, and on
+  which ladders, stays the same.
+- On the receipt for a trip that the line canceled, every promotional amount goes to a credit that can
+  be used at least until the day on which a new credit would expire.
 - A credit that hasn't expired allows its owner to sail that day, on any ladder that it's good for.
 - A refused event changes nothing. No claim says which events are refused.
 
@@ -120,7 +131,8 @@ Only tested, by examples, and by random histories on random ladders. Those are c
 model of the whole account (src/cruise/model.tests), which calls none of the library's functions.
 - the day on which each step begins
 - which events are refused, and why, including for a credit's expiry and restrictions
-- whose money is charged or comes back, whether as cash, credit or expired credit, and in which credit
+- whose money is charged or comes back, whether as cash, credit or expired credit
+- how new credits are numbered, and which amounts share one
 - that a receipt and its totals agree with the ledger, though the penalty of a move or a cancellation
   is proved to
 - quotes, which run the real event on a copy. The model is tried on every day, and a day counts as
