@@ -1,14 +1,11 @@
 # Notes
 
 ## Open questions
-The owner has decided questions 1 to 11, which are at the end. These were decided without the owner.
+The owner has decided questions 1 to 13, which are at the end. This one was decided without the owner.
 
-12. **May a move go past a promotion's sail-by date if all of that promotion would leave as surplus?**
-    No, it's refused, even on a trip that the line canceled. The guest can cancel and book again. The
-    other way is to check only the money that stays on the booking.
-13. **What if a history that's already written no longer adds up by the new rules?** It's refused at
-    that event, and has to be corrected by hand. That happens if it spends money from a promotion's old
-    credit that has now been renewed or charged, or names a credit whose number a renewal has taken.
+14. **Can taxes that are still due be paid after the sailing day?** No, since `set_taxes` is the one
+    change allowed then. The statement goes on showing them as due. The other way is to accept a late
+    payment that's all for taxes.
 
 ## Rules that must always hold
 1. Promotional credit never turns into cash, however often it's renewed. Over a whole history, it
@@ -23,11 +20,16 @@ The owner has decided questions 1 to 11, which are at the end. These were decide
 7. Money never leaves a refund or a penalty.
 8. Promotional money that leaves a trip which the line canceled can be used at least until the new
    date, which is the day on which a new credit issued then would expire.
+9. Every cent of tax money is on the booking that it was paid for, or was refunded in cash to its
+   payer. No other money ever becomes tax money.
+10. A booking never holds more tax money than its taxes, and a canceled one holds none.
+11. Taxes make no difference to what happens to fare money: its penalties, credits and refunds are as
+    they'd be without them.
 
 ## Other rules
 - A ladder's penalty is rounded down to the cent, and is at most the fare of the sailing that it's
   reached on. Once it travels, it can be more than the new fare, and a statement shows it in full.
-- A cancellation takes a penalty only from what the booking holds, and bills nothing more.
+- A cancellation takes a penalty only from the fare money that the booking holds, and bills nothing more.
 - Fares and penalties use non-refundable money first, then refundable money, then promotions. Within
   each, the earliest "use by" day goes first, and then the payment that first reached the booking,
   whoever paid it. Of one payment's parts, non-refundable goes before locked, and then by the credit's
@@ -35,7 +37,7 @@ The owner has decided questions 1 to 11, which are at the end. These were decide
 - A move to a cheaper fare gives the surplus back. If the penalty is more than the new fare, the
   difference is first charged from that surplus, and only the rest travels. What a promotion pays of
   it isn't asked of promotions again, but still travels for paid money.
-- A move during a credit-only step locks the money that's on the booking, and not later payments.
+- A move during a credit-only step locks the fare money that's on the booking, and not later payments.
   Only the line's cancellation of that booking unlocks it.
 - A new credit lasts, and is transferable, as the ladder of the sailing that's being left says.
 - Money from a credit goes back to that same credit, unless it's refunded or renewed. If the credit
@@ -52,8 +54,18 @@ The owner has decided questions 1 to 11, which are at the end. These were decide
   credit, in whatever order they list their ladders.
 - A credit with both kinds of paid money spends the non-refundable first.
 - A move or a swap is refused if any credit on the booking doesn't allow the new trip or guest.
-- A booking can't hold more than its fare. It can be changed through its sailing day, and not after.
-- A trip that the line canceled takes no payments or swaps until it's moved.
+- A booking can't hold more fare money than its fare. It can be changed through its sailing day. After
+  that, the only change is a `set_taxes` that doesn't raise its taxes.
+- A trip that the line canceled takes no payments, swaps or `set_taxes` until it's moved. Its tax money
+  stays on it until the guest moves or cancels.
+- A payment is refused whole if its `taxes` exceeds its `amount`, or if either part exceeds what's due
+  for that part. Credit pays only the fare.
+- The refusal for paying or redeeming too much gives both amounts due if the booking has taxes, or if
+  the payment has a part for taxes.
+- Tax money beyond a booking's taxes comes back in cash at once, after a move or `set_taxes`, and all
+  of it does when the guest cancels. The last paid goes first, and a receipt lists it after fare money.
+- A statement gives a booking's taxes unless they're 0, and what's due on them unless the guest or the
+  line has canceled. Its totals have a column for taxes once any tax money has been paid.
 - Names are compared exactly, so Ann and ann are two people. No two payments or promotions share an id.
 - A day is worse for a quote if the penalty is higher, or if any one person's money, taken credit by
   credit, comes back less in cash, less refundable or less usable, or is charged more.
@@ -82,3 +94,8 @@ The owner has decided questions 1 to 11, which are at the end. These were decide
     move whose fare can't hold it.
 11. **Of two promotions, the one with the earlier "use by" day is used first.** That's the earlier of
     its expiry and its sail-by date.
+12. **A move past a promotion's sail-by date is refused,** even if all of that promotion would leave as
+    surplus, and even on a trip that the line canceled. The guest can cancel and book again.
+13. **A history that no longer adds up by newer rules is refused at that event,** and has to be
+    corrected by hand. That happens if it spends money from a promotion's old credit that has now been
+    renewed or charged, or names a credit whose number a renewal has taken.
