@@ -102,7 +102,7 @@ fn summary(account: Account, day: Date) -> List<Text> {
     edit sums = if source.is_promotion() { promotional } else { paid }
     for position, amount in source.balances {
       category: Category = match position.place {
-        :booking(_) => :bookings
+        :booking(_) | :taxes(_) => :bookings
         :credit(id) if position.kind != :refundable and account.credits[id].is_expired(day) =>
           :expired
         :credit(_) => :credits

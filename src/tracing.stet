@@ -44,7 +44,7 @@ fn describe(step: Movement) -> Text {
 
 fn place_name(place: Place) -> Text {
   match place {
-    :booking(id) => "booking {id}"
+    :booking(id) | :taxes(id) => "booking {id}"
     :credit(id) => "credit {id}"
     :refund => "refund"
     :penalty(id) => "penalty on {id}"

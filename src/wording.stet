@@ -7,6 +7,7 @@ import ./cruise/ledger
 import ./cruise/money { Amount }
 
 pub table kind_name(kind: Kind) -> Str {
+  :tax            => "taxes"
   :refundable     => "refundable"
   :locked         => "no longer refundable"
   :non_refundable => "non-refundable"

@@ -67,6 +67,7 @@ pub fn Account.apply(edit self, day: Date, event: Event) -> Receipt {
     @ledger.funds.get(paid.id) is some(new)
       and new.start == Position { place: :booking(paid.booking), kind: :refundable }
       and new.amount == paid.amount
+      and new.taxes == paid.taxes
       and new.owner == paid.payer
   }
 
@@ -160,6 +161,11 @@ pub fn Account.amount_due(self, id: Name) -> Amount {
   @booking(id).trip.fare - @ledger.balance(:booking(id))
 }
 
+// Returns the part of a booking's taxes that isn't paid.
+pub fn Account.taxes_due(self, id: Name) -> Amount {
+  @booking(id).taxes - @ledger.balance(:taxes(id))
+}
+
 pub fn Account.refundable(self, place: Place) -> List<Holding> {
   claim every holding in result {
     @ledger.has(holding)
@@ -179,10 +185,13 @@ pub fn Account.credit_behind(self, holding: Holding) -> read Credit? {
   @credits.get(try holding.position.via) else panic("credits are never removed")
 }
 
-fn Account.check_payable(self, day: Date, id: Name, amount: PositiveAmount) {
-  @booking(id).check_active(day)
-  due = @amount_due(id)
-  if amount > due { fail Refusal.overpaid(due) }
+fn Account.check_payable(self, day: Date, id: Name, for_fare: Amount, for_taxes: Amount) {
+  booking = @booking(id)
+  booking.check_active(day)
+  (fare_due, taxes_due) = (@amount_due(id), @taxes_due(id))
+  if for_fare <= fare_due and for_taxes <= taxes_due { return }
+  if booking.taxes == 0 and for_taxes == 0 { fail Refusal.overpaid(fare_due) }
+  fail Refusal.overpaid_with_taxes(fare_due, taxes_due)
 }
 
 fn Account.check_credits_allow(self, id: Name, guest: Name, trip: Trip) {
@@ -195,14 +204,15 @@ fn Account.book(edit self, day: Date, request: Book) {
   if @bookings.has(request.booking) { fail Refusal.name_taken(request.booking) }
   trip = Trip { sails: request.sails, fare: request.fare, ladder: @ladder(request.ladder) }
   trip.check_not_sailed(day)
-  @bookings[request.booking] = Booking(request.guest, trip)
+  @bookings[request.booking] = Booking(request.guest, trip, request.taxes)
 }
 
 fn Account.pay(edit self, day: Date, request: Pay) {
-  Pay { id, booking, payer, amount } = request
-  @check_payable(day, booking, amount)
+  Pay { id, booking, payer, amount, taxes } = request
+  if taxes > amount { fail Refusal.taxes_exceed_payment(amount) }
+  @check_payable(day, booking, for_fare: amount - taxes, for_taxes: taxes)
   position = Position { place: :booking(booking), kind: :refundable }
-  @ledger.receive(day, Holding { source: id, owner: payer, position, amount })
+  @ledger.receive(day, Holding { source: id, owner: payer, position, amount }, taxes)
 }
 
 fn Account.grant(edit self, day: Date, request: Promotion) {
@@ -220,7 +230,7 @@ fn Account.grant(edit self, day: Date, request: Promotion) {
 }
 
 fn Account.redeem(edit self, day: Date, request: Redeem) {
-  @check_payable(day, request.booking, request.amount)
+  @check_payable(day, request.booking, for_fare: request.amount, for_taxes: 0)
   booking = @booking(request.booking)
   credit = @credit(request.credit)
   if credit.is_expired(day) { fail Refusal.expired(credit.id, credit.last_day()) }

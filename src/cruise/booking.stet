@@ -1,4 +1,4 @@
-// A booking is one guest's fare, and the penalty that travels with it from sailing to sailing.
+// A booking is one guest's fare and taxes, and the penalty that travels from sailing to sailing.
 import time { Date }
 import ./ladder { Ladder }
 import ./money { Amount, Money, PositiveAmount }
@@ -16,6 +16,7 @@ pub data PastSailing { sails: Date, left_on: Date, status: Status, penalty: Amou
 pub type Booking {
   pub readonly guest: Name,
   pub readonly trip: Trip,
+  pub readonly taxes: Amount,  // Owed on top of the fare.
   pub readonly status: Status = :active,
   pub readonly carried: Amount = 0,  // Reached on earlier sailings, and not charged yet.
   // The same, if only what paid money was charged counts. It's more once a promotion is charged.
@@ -29,7 +30,9 @@ pub fn Trip.check_not_sailed(self, day: Date) {
   if @sails < day { fail Refusal.sailed(@sails) }
 }
 
-pub fn Booking.new(take guest: Name, take trip: Trip) -> Booking { Booking { guest, trip } }
+pub fn Booking.new(take guest: Name, take trip: Trip, taxes: Amount = 0) -> Booking {
+  Booking { guest, trip, taxes }
+}
 
 // An active booking owes the higher of what traveled to it and what its ladder asks. Others owe
 // nothing.

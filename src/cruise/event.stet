@@ -2,7 +2,7 @@
 import json { Json }
 import time { Date }
 import ./credit { Restrictions }
-import ./money { PositiveAmount }
+import ./money { Amount, PositiveAmount }
 import ./names { Name }
 
 pub type Event =
@@ -18,8 +18,17 @@ pub type Event =
 
 pub Event is Json { tag = :member("event") }
 
-pub data Book { booking: Name, guest: Name, sails: Date, fare: PositiveAmount, ladder: Name }
-pub data Pay { id: Name, booking: Name, payer: Name, amount: PositiveAmount }
+pub data Book {
+  booking: Name,
+  guest: Name,
+  sails: Date,
+  fare: PositiveAmount,
+  ladder: Name,
+  taxes: Amount = 0,  // Taxes and port fees, which are owed on top of the fare.
+}
+
+// `taxes` is the part of `amount` that's for taxes. The rest is for the fare.
+pub data Pay { id: Name, booking: Name, payer: Name, amount: PositiveAmount, taxes: Amount = 0 }
 
 // The line gives a credit that nobody paid for.
 pub data Promotion {

@@ -64,12 +64,19 @@ pub fn book(
   fare: PositiveAmount = 1000,
   ladder: Name = "standard",
   guest: Name = "Ann",
+  taxes: Amount = 0,
 ) -> Event {
-  :book(event.Book { booking, guest, sails: day(sails), fare, ladder })
+  :book(event.Book { booking, guest, sails: day(sails), fare, ladder, taxes })
 }
 
-pub fn pay(id: Name, booking: Name, amount: PositiveAmount, payer: Name = "Ann") -> Event {
-  :pay(event.Pay { id, booking, payer, amount })
+pub fn pay(
+  id: Name,
+  booking: Name,
+  amount: PositiveAmount,
+  payer: Name = "Ann",
+  taxes: Amount = 0,
+) -> Event {
+  :pay(event.Pay { id, booking, payer, amount, taxes })
 }
 
 pub fn promotion(
@@ -120,6 +127,7 @@ pub fn random_event(edit rng: random.Rng, account: Account, today: Int) -> Event
   ladder_name = rng.choice(["standard", "standard", "saver"]) else panic("there are ladders")
   amount = Money.units((1 + rng.below(6)) * 10_000 - rng.below(2))
   fare = amount * (1 + rng.below(5))
+  taxes = Money.units(rng.below(4) * 10_000)
   later = today + rng.below(200)
   id = "N{account.bookings.size + account.ledger.funds.size}"
 
@@ -129,13 +137,14 @@ pub fn random_event(edit rng: random.Rng, account: Account, today: Int) -> Event
       or (candidate.status == :active and candidate.trip.sails >= day(today))
   })
 
-  booking = rng.choice(open) else return book(id, later, fare, ladder_name, person)
+  booking = rng.choice(open) else return book(id, later, fare, ladder_name, person, taxes)
   credit = rng.choice(account.credits.keys()) else return promotion(id, amount, later)
   balance = account.ledger.balance(:credit(credit))
+  for_taxes = min(account.taxes_due(booking), Money.units(rng.below(3) * 7_500))
 
-  match rng.below(20) {
-    0 => book(id, later, fare, ladder_name, person)
-    1..=5 => pay(id, booking, amount, person)
+  match rng.below(21) {
+    0 => book(id, later, fare, ladder_name, person, taxes)
+    1..=5 => pay(id, booking, amount + for_taxes, person, for_taxes)
     6 => {
       sail_by = day(later + rng.between(-60, 90))
       promotion(id, amount, later, Restrictions { transferable: true, sail_by })
@@ -145,6 +154,7 @@ pub fn random_event(edit rng: random.Rng, account: Account, today: Int) -> Event
     14 | 15 => move(booking, later, fare, ladder_name)
     16 => line_cancel(booking)
     17 | 18 => cancel(booking, as_credit: rng.below(2) == 0)
+    19 => pay(id, booking, 50, person, taxes: 50)
     else => cash_out(credit)
   }
 }
@@ -162,7 +172,12 @@ pub fn careless_event(edit rng: random.Rng, account: Account, today: Int) -> Eve
 
   match rng.below(10) {
     0 => book(if rng.chance(0.5) { booking } else { id }, near, 500, ladder_name)
-    1 => pay(id, booking, 100)
+    1 => pay(
+      id,
+      booking,
+      100,
+      taxes: if rng.chance(0.5) { 0 } else { Money.units(rng.between(9_999, 10_001)) },
+    )
     2 => promotion(id, 500, near + rng.below(2) * 100, Restrictions { ladders: [ladder_name] })
     3 => redeem(credit, booking, 100)
     4 => swap_guest(booking, "Cy")

@@ -6,13 +6,15 @@ import ./names { Name }
 
 // These are in order, from the most refundable to the least.
 pub type Kind =
+  | tax  // Paid for a booking's taxes. All the other kinds are fare money.
   | refundable
   | locked  // Not refundable, unless the line cancels the booking that it's on.
   | non_refundable
   | promotional
 
-// A penalty is named after the booking that it was charged on.
-pub type Place = booking(Name) | credit(Name) | refund | penalty(Name)
+// A booking's fare money is in `booking`. Its tax money is kept apart in `taxes`, where the rules
+// for fares and penalties never look. A penalty is named after the booking that it was charged on.
+pub type Place = booking(Name) | taxes(Name) | credit(Name) | refund | penalty(Name)
 
 pub spec fn Place.is_final(self) -> Bool { self is :refund | :penalty(_) }
 
@@ -20,6 +22,11 @@ pub data Position {
   place: Place,
   kind: Kind,
   via: Name? = none,  // For money on a booking, the credit that it came from.
+}
+
+// Returns where a payment's tax money starts, given where its fare money does.
+pub fn Position.for_taxes(self) -> Position {
+  Position { place: if @place is :booking(id) { :taxes(id) } else { @place }, kind: :tax }
 }
 
 // The money that a claim adds up.
@@ -35,8 +42,9 @@ pub type Fund {
   pub readonly id: Name,
   pub readonly owner: Name,
   pub readonly amount: PositiveAmount,
+  pub readonly taxes: Amount,  // The part of `amount` that's tax money.
   pub readonly received: Date,
-  pub readonly start: Position,
+  pub readonly start: Position,  // Where the rest of it came in.
   pub readonly trail: List<Movement>,
   pub readonly balances: Map<Position, PositiveAmount>,
 }
@@ -44,17 +52,30 @@ pub type Fund {
   claim @balances.values().sum() == @amount
   claim every position: Position {
     (@balances.get(position) else 0).units
-      == (if position == @start { @amount.units } else { 0 }) + net_cents(@trail, position)
+      == (if position == @start { @amount.units - @taxes.units } else { 0 })
+        + (if position == @start.for_taxes() { @taxes.units } else { 0 })
+        + net_cents(@trail, position)
   }
+  claim can_start(@start, @amount, @taxes)
   // A promotion stays promotional, and paid money never becomes so.
   claim every position, _ in @balances {
     (position.kind == :promotional) == (@start.kind == :promotional)
   }
   claim every position, _ in @balances { position.kind != :locked or position.place is :booking(_) }
-  // Only refundable money is ever refunded.
-  claim every position, _ in @balances { position.place != :refund or position.kind == :refundable }
+  // Only refundable money and tax money are ever refunded.
+  claim every position, _ in @balances {
+    position.place != :refund or position.kind is :refundable | :tax
+  }
   // Money never leaves a refund or a penalty, and only changes its kind as `may_become` allows.
   claim every step in @trail { is_allowed(step.from, step.to) }
+
+// Only a payment on a booking has a part for taxes.
+pub spec fn can_start(start: Position, amount: Amount, taxes: Amount) -> Bool {
+  start.place is :booking(_) | :credit(_)
+    and start.kind is :refundable | :promotional
+    and (taxes == 0
+      or (taxes <= amount and start.place is :booking(_) and start.kind == :refundable))
+}
 
 spec fn net_cents(trail: [Movement], position: Position) -> Int {
   trail.sum(step => if step.to == position { step.amount.units } else { 0 })
@@ -88,12 +109,14 @@ pub fn Fund.new(
   amount: PositiveAmount,
   received: Date,
   take start: Position,
+  taxes: Amount = 0,
 ) -> Fund {
-  proved require start.place != :refund and start.kind != :locked
+  proved require can_start(start, amount, taxes)
 
   var balances = Map<Position, PositiveAmount>()
-  balances[start] = amount
-  Fund { id, owner, amount, received, start, trail: [], balances }
+  if amount > taxes { balances[start] = amount - taxes }
+  if taxes > 0 { balances[start.for_taxes()] = taxes }
+  Fund { id, owner, amount, taxes, received, start, trail: [], balances }
 }
 
 pub fn Fund.is_promotion(self) -> Bool { @start.kind == :promotional }

@@ -31,6 +31,7 @@ pub spec fn Ledger.keeps_funds_of(self, earlier: Ledger) -> Bool {
     @funds.get(id) is some(now)
       and now.owner == was.owner
       and now.amount == was.amount
+      and now.taxes == was.taxes
       and now.start == was.start
       and was.trail.is_prefix_of(now.trail)
       and every position: Position {
@@ -60,8 +61,9 @@ pub spec fn Holding.held(self, place: Place, counted: Counted) -> Money {
 
 pub fn Ledger.new() -> Ledger { Ledger {} }
 
-pub fn Ledger.receive(edit self, day: Date, holding: Holding) {
-  proved require holding.position.place != :refund and holding.position.kind != :locked
+// `taxes` is the part of the holding that goes to its booking's taxes.
+pub fn Ledger.receive(edit self, day: Date, holding: Holding, taxes: Amount = 0) {
+  proved require fund.can_start(holding.position, holding.amount, taxes)
 
   claim @keeps_funds_of(old self)
   claim every place: Place { @unlocked_in(place) == (old self).unlocked_in(place) }
@@ -69,15 +71,21 @@ pub fn Ledger.receive(edit self, day: Date, holding: Holding) {
   claim every place: Place {
     every counted: Counted {
       fails
-        or @held(place, counted) == (old self).held(place, counted) + holding.held(place, counted)
+        or @held(place, counted)
+          == (old self).held(place, counted)
+            + (if holding.position.counts(place, counted) { holding.amount - taxes } else { 0 })
+            + (if holding.position.for_taxes().counts(place, counted) { taxes } else { 0 })
     }
   }
 
   Holding { source, owner, position, amount } = holding
   if @funds.has(source) { fail Refusal.name_taken(source) }
   @total = @total.checked_add(amount) else fail Refusal.too_much_money
-  @funds[source] = Fund(source, owner, amount, day, position)
-  @arrivals.get_or_insert(position.place, Set()).add(source)
+  @funds[source] = Fund(source, owner, amount, day, position, taxes)
+  if amount > taxes { @arrivals.get_or_insert(position.place, Set()).add(source) }
+  if taxes > 0 {
+    @arrivals.get_or_insert(position.for_taxes().place, Set()).add(source)
+  }
 }
 
 pub fn Ledger.transfer(edit self, day: Date, holding: Holding, to: Position) {

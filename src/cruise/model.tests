@@ -16,6 +16,7 @@ pub data Berth {
   guest: Name,
   sails: Date,
   fare: Money,
+  taxes: Money,
   ladder: Name,
   status: Status = :active,
   owed: Money = 0,
@@ -97,11 +98,18 @@ fn Model.booking_refusals(self, on: Date, id: Name, needs_trip: Bool) -> List<Re
   }
 }
 
-fn Model.payment_refusals(self, on: Date, id: Name, amount: Money) -> List<Refusal> {
+fn Model.payment_refusals(self, on: Date, id: Name, amount: Money, taxes: Money) -> List<Refusal> {
   var found = @booking_refusals(on, id, needs_trip: true)
+  if taxes > amount { found.push(:taxes_exceed_payment(amount)) }
   berth = @berths.get(id) else return found
   due = berth.fare - @held(:booking(id))
-  if amount > due { found.push(:overpaid(due)) }
+  taxes_due = berth.taxes - @held(:taxes(id))
+  if amount > due + taxes or taxes > taxes_due {
+    found.push(
+      if berth.taxes + taxes > 0 { :overpaid_with_taxes(due, taxes_due) } else { :overpaid(due) }
+    )
+  }
+
   found
 }
 
@@ -122,7 +130,7 @@ pub fn Model.refusals(self, on: Date, next: Event) -> List<Refusal> {
       if new.sails < on { found.push(:sailed(new.sails)) }
     }
     :pay(new) => {
-      found += @payment_refusals(on, new.booking, new.amount)
+      found += @payment_refusals(on, new.booking, new.amount, new.taxes)
       if @lots.any(lot => lot.source == new.id) { found.push(:name_taken(new.id)) }
     }
     :promotion(new) => {
@@ -136,7 +144,7 @@ pub fn Model.refusals(self, on: Date, next: Event) -> List<Refusal> {
       }
     }
     :redeem(request) => {
-      found += @payment_refusals(on, request.booking, request.amount)
+      found += @payment_refusals(on, request.booking, request.amount, taxes: 0)
       terms =
         @credits.get(request.credit) else return found + [Refusal.unknown_credit(request.credit)]
       left = @held(:credit(terms.id))
@@ -177,11 +185,19 @@ pub fn Model.apply(edit self, on: Date, next: Event) -> List<Line> {
       guest: new.guest,
       sails: new.sails,
       fare: new.fare,
+      taxes: new.taxes,
       ladder: new.ladder,
     }
     :pay(new) => {
-      position = Position { place: :booking(new.booking), kind: :refundable }
-      @add(Holding { source: new.id, owner: new.payer, position, amount: new.amount })
+      parts: List<(Position, Money)> = [
+        (Position { place: :booking(new.booking), kind: :refundable }, new.amount - new.taxes),
+        (Position { place: :taxes(new.booking), kind: :tax }, new.taxes),
+      ]
+      for (position, amount) in parts {
+        if amount > 0 {
+          @add(Holding { source: new.id, owner: new.payer, position, amount })
+        }
+      }
     }
     :promotion(new) => {
       event.Promotion { id, owner, amount, expires, restrictions } = new

@@ -10,7 +10,7 @@ spec fn is_real(
   if position.via is some(id) and not may_hold(credits, id, owner, position.kind) { return false }
   match position.place {
     :booking(id) => bookings.has(id) and (position.kind != :promotional or position.via is not none)
-    :penalty(id) => bookings.has(id)
+    :taxes(id) | :penalty(id) => bookings.has(id)
     :credit(id) => may_hold(credits, id, owner, position.kind)
     :refund => true
   }

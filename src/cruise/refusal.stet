@@ -14,6 +14,8 @@ pub type Refusal =
   | unknown_credit(Name)
   | unknown_ladder(Name)
   | overpaid(due: Amount)
+  | overpaid_with_taxes(fare_due: Amount, taxes_due: Amount)
+  | taxes_exceed_payment(amount: Amount)
   | not_enough_credit(credit: Name, left: Amount)
   | expired(credit: Name, last: Date)
   | wrong_guest(credit: Name, owner: Name)
@@ -34,6 +36,10 @@ pub Refusal is Shown {
       :unknown_credit(id) => "there is no credit {id}"
       :unknown_ladder(name) => "there is no ladder {name}"
       :overpaid(due) => "only {money.format(due)} is due on the booking"
+      :overpaid_with_taxes(fare, taxes) =>
+        "only {money.format(fare)} is due on the fare, and {money.format(taxes)} on taxes"
+      :taxes_exceed_payment(amount) =>
+        "the part for taxes is more than the whole payment of {money.format(amount)}"
       :not_enough_credit(id, left) => "credit {id} holds only {money.format(left)}"
       :expired(id, last) => "credit {id} had to be used by {last}"
       :wrong_guest(id, owner) => "credit {id} can only pay for {owner}"

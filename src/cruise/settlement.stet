@@ -19,7 +19,7 @@ pub type Form = cash | same_credit(Credit) | new_credit(expires: Date, restricti
 // paid money is handed back would trade the promotion for that money.
 table turn(kind: Kind) -> Int {
   :non_refundable or :locked => 0
-  :refundable                => 1
+  :refundable or :tax        => 1  // Tax money is never a stake, since it has a place of its own.
   :promotional               => 2
 }
 

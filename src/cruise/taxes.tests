@@ -1,0 +1,38 @@
+// Checks that tax money is kept apart from fare money.
+import ./account { Account }
+import ./event { Event }
+import ./fixtures { book, booked, day, pay, promotion, redeem }
+import ./money { Amount }
+
+// Ann has booked T, a standard fare of 1,000 with taxes of 300, which sails on day 100.
+fn taxed(events: [Event]) -> Account { booked([book("T", 100, taxes: 300)] + events) }
+
+// Returns what's due on T's fare, and on its taxes.
+fn due_after(events: [Event]) -> (Amount, Amount) {
+  account = taxed(events)
+  (account.amount_due("T"), account.taxes_due("T"))
+}
+
+test "each part of a payment pays only what it's for" {
+  expect due_after([pay("P", "T", 400, taxes: 300)]) == (900, 0)
+  expect due_after([pay("P", "T", 1000)]) == (0, 300)
+  expect due_after([pay("P", "T", 120, taxes: 120)]) == (1000, 180)
+}
+
+test "a payment is refused whole if either part is too much" {
+  var account = taxed([])
+  too_much = each(
+    pay("P", "T", 1000.01),
+    pay("P", "T", 1300, taxes: 299.99),
+    pay("P", "T", 400, taxes: 300.01),
+  )
+  expect account.apply(day(0), too_much) fails :overpaid_with_taxes(1000, 300)
+  expect account.apply(day(0), pay("P", "T", 100, taxes: 100.01)) fails :taxes_exceed_payment(100)
+  expect account.apply(day(0), pay("P", "B1", 100, taxes: 1)) fails :overpaid_with_taxes(1000, 0)
+  expect account == taxed([])
+}
+
+test "credit doesn't pay taxes" {
+  var account = taxed([pay("P", "T", 1000), promotion("GIFT", 300)])
+  expect account.apply(day(0), redeem("GIFT", "T", 0.01)) fails :overpaid_with_taxes(0, 300)
+}
