@@ -83,6 +83,7 @@ spec fn net_cents(trail: [Movement], position: Position) -> Int {
 }
 
 table may_become(from: Kind, to: Kind) -> Bool {
+  :tax            | :tax                                      => true
   :refundable     | :refundable or :locked                    => true
   :locked         | :refundable or :locked or :non_refundable => true
   :non_refundable | :non_refundable                           => true
@@ -100,7 +101,9 @@ pub spec fn is_allowed(from: Position, to: Position) -> Bool {
     and not from.place.is_final()
     and (from.kind != :locked or to.kind == :non_refundable or to.place == from.place)
     and (to.kind != :locked or to.place is :booking(_))
-    and (to.place != :refund or (from.kind == :refundable and to.kind == :refundable))
+    and (to.place != :refund or (from.kind is :refundable | :tax and to.kind == from.kind))
+    and (from.kind != :tax or to == Position { place: :refund, kind: :tax })
+    and to.place is not :taxes(_)
 }
 
 pub fn Fund.new(

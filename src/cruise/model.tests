@@ -236,6 +236,7 @@ pub fn Model.apply(edit self, on: Date, next: Event) -> List<Line> {
     }
     :cancel(request) => {
       lines = @settle(on, request.booking, 0, request.as_credit)
+      lines += @return_taxes(request.booking, 0)
       @berths[request.booking].status = :canceled
     }
     :cash_out(request) => for lot in @lots_in(:credit(request.credit)) {
@@ -298,6 +299,22 @@ fn Model.settle(edit self, on: Date, id: Name, fare: Money, as_credit: Bool) -> 
       @shift(holding, Position { place, kind })
       lines.push(Line { holding, outcome })
     }
+  }
+
+  lines
+}
+
+// Lays the booking's tax money end to end, as it was paid. What's past `taxes` goes back.
+fn Model.return_taxes(edit self, id: Name, taxes: Money) -> List<Line> {
+  var lines = List<Line>(), start: Money = 0
+  for lot in @lots_in(:taxes(id)) {
+    end = start + lot.amount
+    returned = end - max(start, taxes)
+    start = end
+    if returned <= 0 { continue }
+    holding = Holding { ..lot, amount: returned }
+    @shift(holding, Position { place: :refund, kind: :tax })
+    lines.insert(0, Line { holding, outcome: :cash })
   }
 
   lines

@@ -12,7 +12,8 @@ fn Account.cancel(edit self, day: Date, request: Cancel) -> Receipt {
   id = request.booking
   @booking(id).check_open(day)
 
-  receipt = @release(day, id, keep: 0, as_credit: request.as_credit)
+  var receipt = @release(day, id, keep: 0, as_credit: request.as_credit)
+  receipt.lines += @refund_taxes(day, id, keep: 0)
   @bookings[id].cancel(receipt.totals().penalty)
   receipt
 }
@@ -73,8 +74,23 @@ fn Account.cash_out(edit self, day: Date, request: CashOut) -> Receipt {
   Receipt { lines: refundable.map(holding => Line { holding, outcome: :cash }) }
 }
 
-// Leaves up to `keep` on a booking, charges the part of its penalty that doesn't fit in that, and
-// gives the rest back.
+// Leaves up to `keep` of tax money on a booking, and refunds the rest, the last paid first.
+fn Account.refund_taxes(edit self, day: Date, id: Name, keep: Amount) -> List<Line> {
+  holdings = @ledger.holdings(:taxes(id))
+  var lines = List<Line>(), surplus = ledger.total_of(holdings) - keep
+  for whole in reverse holdings {
+    if surplus <= 0 { break }
+    holding = Holding { ..whole, amount: min(surplus, whole.amount) }
+    @ledger.transfer(day, holding, Position { place: :refund, kind: :tax })
+    lines.push(Line { holding, outcome: :cash })
+    surplus -= holding.amount
+  }
+
+  lines
+}
+
+// Leaves up to `keep` of fare money on a booking, charges the part of its penalty that doesn't fit
+// in that, and gives the rest back.
 fn Account.release(edit self, day: Date, id: Name, keep: Amount, as_credit: Bool) -> Receipt {
   proved require @bookings.has(id)
 

@@ -110,7 +110,9 @@ data Trial { day: Date, lines: List<Line>, after: Model, berth: Berth }
 // Returns none if the request is refused.
 fn try_on(take plain: Model, on: Date, id: Name, next: Event) -> Trial? {
   if not plain.refusals(on, next).is_empty() { return none }
-  plain.lots = plain.lots_in(:booking(id))  // Other money expires whether or not the guest acts.
+
+  // Other money expires whether or not the guest acts.
+  plain.lots = plain.lots_in(:booking(id)) + plain.lots_in(:taxes(id))
   lines = plain.apply(on, next)
   Trial { day: on, lines, berth: plain.berths[id], after: plain }
 }
@@ -125,7 +127,7 @@ fn Trial.standing(self, person: Name) -> [Money; 4] {
     has_lapsed = place is :credit(id) and model.last_use(@after.credits[id]) < @day
     for at, counts in [
       place == :refund,
-      kind == :refundable,
+      kind is :refundable | :tax,
       kind == :refundable or not has_lapsed,
       true,
     ] {

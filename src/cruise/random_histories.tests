@@ -30,6 +30,8 @@ test "money is only ever where it's allowed to be" (seed: u32) {
     for id, booking in now.bookings {
       room: Money = if booking.status == :canceled { 0 } else { booking.trip.fare }
       expect now.ledger.balance(:booking(id)) <= room
+      tax_room: Money = if booking.status == :canceled { 0 } else { booking.taxes }
+      expect now.ledger.balance(:taxes(id)) <= tax_room
       expect now.ledger.balance(:penalty(id)) == booking.charged
     }
 

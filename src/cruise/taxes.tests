@@ -1,8 +1,10 @@
 // Checks that tax money is kept apart from fare money.
 import ./account { Account }
 import ./event { Event }
-import ./fixtures { book, booked, day, pay, promotion, redeem }
+import ./fixtures { book, booked, cancel, day, line_cancel, pay, promotion, redeem, swap_guest }
 import ./money { Amount }
+import ./names { Name }
+import ./receipt { Receipt, Totals }
 
 // Ann has booked T, a standard fare of 1,000 with taxes of 300, which sails on day 100.
 fn taxed(events: [Event]) -> Account { booked([book("T", 100, taxes: 300)] + events) }
@@ -35,4 +37,36 @@ test "a payment is refused whole if either part is too much" {
 test "credit doesn't pay taxes" {
   var account = taxed([pay("P", "T", 1000), promotion("GIFT", 300)])
   expect account.apply(day(0), redeem("GIFT", "T", 0.01)) fails :overpaid_with_taxes(0, 300)
+}
+
+// Lists the tax money that came back in cash, by payer.
+fn tax_refunds(given: Receipt) -> List<(Name, Amount)> {
+  given.lines
+    .filter(line => line.holding.position.kind == :tax and line.outcome is :cash)
+    .map(line => (line.holding.owner, line.holding.amount))
+}
+
+test "a cancellation returns tax money in cash, however late and even as credit" {
+  (on, expected) = each(
+    (9, Totals { cash: 300, credit: 1000 }),
+    (70, Totals { cash: 300, credit: 250, penalty: 750 }),
+    (100, Totals { cash: 300, penalty: 1000 }),
+  )
+  var account = taxed([pay("P", "T", 1300, taxes: 300)])
+  expect account.apply(day(on), cancel("T", as_credit: true)).totals() == expected
+}
+
+test "tax money doesn't make up a penalty that fare money can't cover" {
+  var account = taxed([pay("P", "T", 400, taxes: 300)])
+  expect account.apply(day(40), cancel("T")).totals() == Totals { cash: 300, penalty: 100 }
+}
+
+test "tax money waits on a trip that the line canceled, and then goes to whoever paid it" {
+  var account = taxed([
+    pay("P", "T", 1200, taxes: 200),
+    pay("Q", "T", 100, "Bo", taxes: 100),
+    swap_guest("T", "Cy"),
+  ])
+  expect account.apply(day(95), line_cancel("T")) == Receipt {}
+  expect tax_refunds(account.apply(day(200), cancel("T"))) == [("Bo", 100), ("Ann", 200)]
 }
