@@ -4,7 +4,9 @@ part payouts, promises
 import time { Date }
 import ./booking { Booking, Trip }
 import ./credit { Credit }
-import ./event { Book, Cancel, CashOut, Event, LineCancel, Move, Pay, Promotion, Redeem, SwapGuest }
+import ./event {
+  Book, Cancel, CashOut, Event, LineCancel, Move, Pay, Promotion, Redeem, SetTaxes, SwapGuest,
+}
 import ./fund { Counted, Kind, Place, Position }
 import ./ladder { Ladder }
 import ./ledger { Holding, Ledger }
@@ -138,6 +140,7 @@ pub fn Account.apply(edit self, day: Date, event: Event) -> Receipt {
     :line_cancel(request) => @cancel_by_line(day, request)
     :cancel(request) => receipt = @cancel(day, request)
     :cash_out(request) => receipt = @cash_out(day, request)
+    :set_taxes(request) => receipt = @set_taxes(day, request)
   }
 
   @last_day = day

@@ -87,6 +87,15 @@ pub fn Booking.check_active(self, day: Date) {
   if @status == :canceled_by_line { fail Refusal.canceled_by_line }
 }
 
+// Fails unless the taxes can be set to this amount without a move.
+pub fn Booking.check_new_taxes(self, day: Date, taxes: Amount) {
+  if @status != :active or day <= @trip.sails {
+    @check_active(day)
+  } else if taxes > @taxes {
+    fail Refusal.taxes_raised_too_late(@trip.sails, @taxes)
+  }
+}
+
 // `charge` is the part of the penalty that's taken now, and `from_paid` is how much of that is paid
 // money. The rest travels to the new trip.
 pub fn Booking.move(edit self, day: Date, take trip: Trip, charge: Amount, from_paid: Amount) {
@@ -107,6 +116,8 @@ pub fn Booking.move(edit self, day: Date, take trip: Trip, charge: Amount, from_
 }
 
 pub fn Booking.swap_guest(edit self, take guest: Name) { @guest = guest }
+
+pub fn Booking.set_taxes(edit self, taxes: Amount) { @taxes = taxes }
 
 pub fn Booking.cancel_by_line(edit self) {
   @carried = 0

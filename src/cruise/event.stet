@@ -15,6 +15,7 @@ pub type Event =
   | line_cancel(LineCancel)
   | cancel(Cancel)
   | cash_out(CashOut)
+  | set_taxes(SetTaxes)
 
 pub Event is Json { tag = :member("event") }
 
@@ -44,8 +45,15 @@ pub data Redeem { credit: Name, booking: Name, amount: PositiveAmount }
 
 pub data SwapGuest { booking: Name, guest: Name }
 
-// Changes a booking's sailing. The fare and the ladder stay the same unless they're given.
-pub data Move { booking: Name, sails: Date, fare: PositiveAmount? = none, ladder: Name? = none }
+// Changes a booking's sailing. The fare, the ladder and the taxes stay the same unless they're
+// given.
+pub data Move {
+  booking: Name,
+  sails: Date,
+  fare: PositiveAmount? = none,
+  ladder: Name? = none,
+  taxes: Amount? = none,
+}
 
 // The line cancels the trip. The guest can then move or cancel with no penalty, at any time.
 pub data LineCancel { booking: Name }
@@ -55,3 +63,6 @@ pub data Cancel { booking: Name, as_credit: Bool = false }
 
 // Refunds all the refundable money in a credit, even if the credit has expired.
 pub data CashOut { credit: Name }
+
+// Changes a booking's taxes. It's allowed after the sailing day too, unless it raises them.
+pub data SetTaxes { booking: Name, taxes: Amount }

@@ -101,8 +101,13 @@ pub fn move(
   sails: Int,
   fare: PositiveAmount? = none,
   ladder: Name? = none,
+  taxes: Amount? = none,
 ) -> Event {
-  :move(event.Move { booking, sails: day(sails), fare, ladder })
+  :move(event.Move { booking, sails: day(sails), fare, ladder, taxes })
+}
+
+pub fn set_taxes(booking: Name, taxes: Amount) -> Event {
+  :set_taxes(event.SetTaxes { booking, taxes })
 }
 
 pub fn line_cancel(booking: Name) -> Event { :line_cancel(event.LineCancel { booking }) }
@@ -142,7 +147,7 @@ pub fn random_event(edit rng: random.Rng, account: Account, today: Int) -> Event
   balance = account.ledger.balance(:credit(credit))
   for_taxes = min(account.taxes_due(booking), Money.units(rng.below(3) * 7_500))
 
-  match rng.below(21) {
+  match rng.below(22) {
     0 => book(id, later, fare, ladder_name, person, taxes)
     1..=5 => pay(id, booking, amount + for_taxes, person, for_taxes)
     6 => {
@@ -151,10 +156,11 @@ pub fn random_event(edit rng: random.Rng, account: Account, today: Int) -> Event
     }
     7..=12 => redeem(credit, booking, if 0 < balance < amount { balance } else { amount })
     13 => swap_guest(booking, person)
-    14 | 15 => move(booking, later, fare, ladder_name)
+    14 | 15 => move(booking, later, fare, ladder_name, if rng.chance(0.5) { taxes } else { none })
     16 => line_cancel(booking)
     17 | 18 => cancel(booking, as_credit: rng.below(2) == 0)
     19 => pay(id, booking, 50, person, taxes: 50)
+    20 => set_taxes(booking, taxes)
     else => cash_out(credit)
   }
 }
@@ -170,7 +176,7 @@ pub fn careless_event(edit rng: random.Rng, account: Account, today: Int) -> Eve
   ladder_name: Name = rng.choice(["standard", "saver", "suite"]) else panic("there are ladders")
   near = today + rng.between(-1, 2)
 
-  match rng.below(10) {
+  match rng.below(12) {
     0 => book(if rng.chance(0.5) { booking } else { id }, near, 500, ladder_name)
     1 => pay(
       id,
@@ -185,6 +191,7 @@ pub fn careless_event(edit rng: random.Rng, account: Account, today: Int) -> Eve
     6 => move(booking, today + 300)
     7 => line_cancel(booking)
     8 => cancel(booking)
+    9 | 10 => set_taxes(booking, Money.units(rng.below(3) * 10_000 + rng.below(2)))
     else => cash_out(credit)
   }
 }

@@ -166,6 +166,17 @@ pub fn Model.refusals(self, on: Date, next: Event) -> List<Refusal> {
     }
     :line_cancel(request) => found += @booking_refusals(on, request.booking, needs_trip: true)
     :cancel(request) => found += @booking_refusals(on, request.booking, needs_trip: false)
+    :set_taxes(request) => {
+      berth =
+        @berths.get(request.booking) else return found + [Refusal.unknown_booking(request.booking)]
+      match berth.status {
+        :canceled => found.push(:already_canceled)
+        :canceled_by_line => found.push(:canceled_by_line)
+        :active => if berth.sails < on and berth.taxes < request.taxes {
+          found.push(:taxes_raised_too_late(berth.sails, berth.taxes))
+        }
+      }
+    }
     :cash_out(request) => if not @credits.has(request.credit) {
       found.push(:unknown_credit(request.credit))
     } else if @lots_in(:credit(request.credit)).all(lot => lot.position.kind != :refundable) {
@@ -225,9 +236,15 @@ pub fn Model.apply(edit self, on: Date, next: Event) -> List<Line> {
     :move(request) => {
       fare: Money = request.fare else @berths[request.booking].fare
       lines = @settle(on, request.booking, fare, as_credit: false)
+      taxes: Money = request.taxes else @berths[request.booking].taxes
+      lines += @return_taxes(request.booking, taxes)
       edit berth = @berths[request.booking]
       ladder = request.ladder else berth.ladder
-      berth = Berth { ..berth, sails: request.sails, fare, ladder, status: :active }
+      berth = Berth { ..berth, sails: request.sails, fare, taxes, ladder, status: :active }
+    }
+    :set_taxes(request) => {
+      lines = @return_taxes(request.booking, request.taxes)
+      @berths[request.booking].taxes = request.taxes
     }
     :line_cancel(request) => {
       @relabel(request.booking, :locked, :refundable)

@@ -40,8 +40,9 @@ fn Account.move(edit self, day: Date, request: Move) -> Receipt {
   trip.check_not_sailed(day)
   @check_credits_allow(id, booking.guest, trip)
 
-  receipt = @release(day, id, keep: fare, as_credit: false)
+  var receipt = @release(day, id, keep: fare, as_credit: false)
   @bookings[id].move(day, trip, receipt.totals().penalty, receipt.penalty_from_paid())
+  if request.taxes is some(taxes) { receipt.lines += @change_taxes(day, id, taxes) }
   receipt
 }
 
@@ -72,6 +73,17 @@ fn Account.cash_out(edit self, day: Date, request: CashOut) -> Receipt {
   }
 
   Receipt { lines: refundable.map(holding => Line { holding, outcome: :cash }) }
+}
+
+fn Account.set_taxes(edit self, day: Date, request: SetTaxes) -> Receipt {
+  @booking(request.booking).check_new_taxes(day, request.taxes)
+  Receipt { lines: @change_taxes(day, request.booking, request.taxes) }
+}
+
+fn Account.change_taxes(edit self, day: Date, id: Name, taxes: Amount) -> List<Line> {
+  lines = @refund_taxes(day, id, keep: taxes)
+  @bookings[id].set_taxes(taxes)
+  lines
 }
 
 // Leaves up to `keep` of tax money on a booking, and refunds the rest, the last paid first.

@@ -95,6 +95,7 @@ test "every refusal, receipt, credit and balance matches a plain model" (seed: u
     expect refusals == []
     expect given.lines == plain.apply(day(today), next)
     expect real.credits == plain.credits
+    for id, berth in plain.berths { expect real.booking(id).taxes == berth.taxes }
     for lot in plain.lots {
       expect real.ledger.funds[lot.source].balance(lot.position) == lot.amount
     }

@@ -16,6 +16,7 @@ pub type Refusal =
   | overpaid(due: Amount)
   | overpaid_with_taxes(fare_due: Amount, taxes_due: Amount)
   | taxes_exceed_payment(amount: Amount)
+  | taxes_raised_too_late(sailed: Date, taxes: Amount)
   | not_enough_credit(credit: Name, left: Amount)
   | expired(credit: Name, last: Date)
   | wrong_guest(credit: Name, owner: Name)
@@ -40,6 +41,8 @@ pub Refusal is Shown {
         "only {money.format(fare)} is due on the fare, and {money.format(taxes)} on taxes"
       :taxes_exceed_payment(amount) =>
         "the part for taxes is more than the whole payment of {money.format(amount)}"
+      :taxes_raised_too_late(day, taxes) =>
+        "the ship sailed on {day}, so the taxes can't go above {money.format(taxes)}"
       :not_enough_credit(id, left) => "credit {id} holds only {money.format(left)}"
       :expired(id, last) => "credit {id} had to be used by {last}"
       :wrong_guest(id, owner) => "credit {id} can only pay for {owner}"

@@ -1,7 +1,9 @@
 // Checks that tax money is kept apart from fare money.
 import ./account { Account }
 import ./event { Event }
-import ./fixtures { book, booked, cancel, day, line_cancel, pay, promotion, redeem, swap_guest }
+import ./fixtures {
+  book, booked, cancel, day, line_cancel, move, pay, promotion, redeem, set_taxes, swap_guest,
+}
 import ./money { Amount }
 import ./names { Name }
 import ./receipt { Receipt, Totals }
@@ -69,4 +71,38 @@ test "tax money waits on a trip that the line canceled, and then goes to whoever
   ])
   expect account.apply(day(95), line_cancel("T")) == Receipt {}
   expect tax_refunds(account.apply(day(200), cancel("T"))) == [("Bo", 100), ("Ann", 200)]
+}
+
+test "lower taxes refund the last paid first, and higher ones are due" {
+  var account = taxed([pay("P", "T", 1200, taxes: 200), pay("Q", "T", 100, "Bo", taxes: 100)])
+  lowered = each(move("T", 400, taxes: 150), set_taxes("T", 150))
+  expect tax_refunds(account.apply(day(70), lowered)) == [("Bo", 100), ("Ann", 50)]
+  raised = each(move("T", 400, taxes: 400), set_taxes("T", 400))
+  expect account.apply(day(70), raised) == Receipt {}
+  expect account.taxes_due("T") == 250
+}
+
+test "a move never makes up one part from the other's surplus" {
+  paid = pay("P", "T", 1300, taxes: 300)
+  expect due_after([paid, move("T", 400, fare: 500, taxes: 400)]) == (0, 100)
+  expect due_after([paid, move("T", 400, fare: 1200, taxes: 0)]) == (200, 0)
+  expect due_after([move("T", 400, fare: 500)]) == (500, 300)
+}
+
+test "taxes can rise through the sailing day, and only fall after it" {
+  var account = taxed([pay("P", "T", 300, taxes: 300)])
+  _ = account.apply(day(100), set_taxes("T", 340))
+  expect account.apply(day(101), set_taxes("T", 340.01)) fails :taxes_raised_too_late(_, 340)
+  expect account.apply(day(101), set_taxes("T", 340)) == Receipt {}
+  expect account.apply(day(101), pay("Q", "T", 40, taxes: 40)) fails :sailed(_)
+  expect tax_refunds(account.apply(day(9999), set_taxes("T", 0))) == [("Ann", 300)]
+}
+
+test "taxes can't be set once the guest cancels, or until a trip that the line canceled is moved" {
+  on = day(each(0, 101))
+  var canceled = taxed([cancel("T")]), dropped = taxed([line_cancel("T")])
+  expect canceled.apply(on, set_taxes("T", 0)) fails :already_canceled
+  expect dropped.apply(on, set_taxes("T", 0)) fails :canceled_by_line
+  for next in [move("T", 400), set_taxes("T", 500)] { _ = dropped.apply(on, next) }
+  expect dropped.taxes_due("T") == 500
 }
