@@ -1,8 +1,11 @@
 // Checks that tax money is kept apart from fare money.
+import random
+import time { Date }
 import ./account { Account }
 import ./event { Event }
 import ./fixtures {
-  book, booked, cancel, day, line_cancel, move, pay, promotion, redeem, set_taxes, swap_guest,
+  book, booked, cancel, day, line_cancel, move, pay, promotion, random_event, random_ladders,
+  redeem, set_taxes, swap_guest,
 }
 import ./money { Amount }
 import ./names { Name }
@@ -105,4 +108,51 @@ test "taxes can't be set once the guest cancels, or until a trip that the line c
   expect dropped.apply(on, set_taxes("T", 0)) fails :canceled_by_line
   for next in [move("T", 400), set_taxes("T", 500)] { _ = dropped.apply(on, next) }
   expect dropped.taxes_due("T") == 500
+}
+
+// Returns none if the event is only about taxes.
+fn without_taxes(next: Event) -> Event? {
+  match next {
+    :book(new) => :book(event.Book { ..new, taxes: 0 })
+    :pay(new) if new.taxes == new.amount => none
+    :pay(new) => :pay(event.Pay { ..new, amount: new.amount - new.taxes, taxes: 0 })
+    :move(request) => :move(event.Move { ..request, taxes: none })
+    :set_taxes(_) => none
+    else => next
+  }
+}
+
+// The same history twice, with and without its taxes.
+data Twins { full: Account, bare: Account }
+
+fn Twins.apply(edit self, on: Date, next: Event) {
+  given = @full.apply(on, next) catch _ {
+    // A random payment that has a part for the fare never has too much for taxes.
+    if without_taxes(next) is some(plain) { expect @bare.apply(on, plain) fails _ }
+    return
+  }
+
+  expected = if without_taxes(next) is some(plain) { @bare.apply(on, plain) } else { Receipt {} }
+  expect given.lines.filter(line => line.holding.position.kind != :tax) == expected.lines
+  expect @full.credits == @bare.credits
+  for id, booking in @full.bookings {
+    var untaxed = copy booking
+    untaxed.set_taxes(0)
+    expect untaxed == @bare.bookings[id]
+  }
+
+  for id, fund in @full.ledger.funds {
+    expect fund.trail.filter(step => step.from.kind != :tax)
+      == (@bare.ledger.funds.get(id)?.trail else [])
+  }
+}
+
+test "taxes make no difference to fare money in a random history" (seed: u32) {
+  var rng = random.new(seed), today = 0
+  ladders = random_ladders(edit rng)
+  var twins = Twins { full: Account(ladders), bare: Account(ladders) }
+  for _ in 0..80 {
+    today += rng.below(3) * rng.below(10)
+    twins.apply(day(today), random_event(edit rng, twins.full, today))
+  }
 }
