@@ -8,7 +8,7 @@ import zone
 import ./cruise/account { Account }
 import ./cruise/history
 import ./cruise/event { Cancel, Move }
-import ./cruise/money { PositiveAmount }
+import ./cruise/money { Amount, PositiveAmount }
 import ./cruise/names { Name }
 import ./quoting
 import ./statement
@@ -33,10 +33,14 @@ data CancelOptions {
 data MoveOptions {
   fare: PositiveAmount?,  // the new fare, if it changes
   ladder: Name?,          // the new ladder, if it changes
+  taxes: Amount?,         // the new taxes and port fees, if they change
 }
 
 Options is cli.Cli { on as "--on DATE", command as "COMMAND" }
-MoveOptions is cli.Cli { fare as "--fare AMOUNT", ladder as "--ladder NAME" }
+
+MoveOptions is cli.Cli {
+  fare as "--fare AMOUNT", ladder as "--ladder NAME", taxes as "--taxes AMOUNT"
+}
 
 fn today() -> Date { zone.local(system.time_zone()).to_local(Clock.now()).date }
 
@@ -56,7 +60,7 @@ fn report(options: Options) -> List<Text> {
       quoting.lines(load(file, day), day, :cancel(cancel))
     }
     :quote_move(file, booking, sails, change) => {
-      move = Move { booking, sails, fare: change.fare, ladder: change.ladder }
+      move = Move { booking, sails, fare: change.fare, ladder: change.ladder, taxes: change.taxes }
       quoting.lines(load(file, day), day, :move(move))
     }
   }

@@ -366,6 +366,96 @@ test "an expired promotion is lost if the line never canceled" with scenarios {
   })
 }
 
+const taxed_booking = `{"date": "2027-01-08", "event": "book", "booking": "B", "guest": "Ann", "sails": "2027-09-01", "fare": 2000, "taxes": 300, "ladder": "standard"}`
+const paid_up = `{"date": "2027-01-08", "event": "pay", "id": "P", "booking": "B", "payer": "Ann", "amount": 2300, "taxes": 300}`
+
+// Ann has booked B, at a fare of 2,000 with taxes of 300, and then these events happen.
+fn with_taxes(more: [Str], scene: fn()) { with_events([taxed_booking] + more, scene) }
+
+test "a quote's cash includes tax money on every day" with scenarios {
+  with_taxes([paid_up], () => {
+    expect run_command("quote-cancel in B --on 2027-01-08").stdout.lines() == [
+      "Canceling B on 2027-01-08 returns 2,300.00 in cash.",
+      "  2,000.00  Ann's P  cash",
+      "    300.00  Ann's P  cash (taxes)",
+      "",
+      "Waiting makes this worse from 2027-06-03:",
+      "  From            Cash  Credit  Expired   Penalty  No longer refundable",
+      "  2027-01-08  2,300.00    0.00     0.00      0.00                  0.00",
+      "  2027-06-03  1,800.00    0.00     0.00    500.00                  0.00",
+      "  2027-07-03  1,300.00    0.00     0.00  1,000.00                  0.00",
+      "  2027-08-02    300.00  500.00     0.00  1,500.00                500.00",
+      "  2027-08-18    300.00    0.00     0.00  2,000.00                  0.00",
+      "The last day to do it is 2027-09-01.",
+    ]
+    expect run_command("quote-cancel in B --as-credit --on 2027-01-08").stdout.lines()[..3] == [
+      "Canceling B on 2027-01-08 returns 300.00 in cash and 2,000.00 in credit.",
+      "  2,000.00  Ann's P  refundable credit FCC-B-1 (use by 2028-01-08, not transferable)",
+      "    300.00  Ann's P  cash (taxes)",
+    ]
+  })
+}
+
+test "a quote to move to lower taxes returns the last paid first" with scenarios {
+  events = [
+    `{"date": "2027-01-08", "event": "pay", "id": "P", "booking": "B", "payer": "Ann", "amount": 2200, "taxes": 200}`,
+    `{"date": "2027-01-08", "event": "pay", "id": "Q", "booking": "B", "payer": "Ben", "amount": 100, "taxes": 100}`,
+  ]
+  with_taxes(events, () => {
+    expect run_command("quote-move in B 2028-03-01 --taxes 150 --on 2027-08-02").stdout.lines()[..7]
+      == [
+        "Moving B to the 2028-03-01 sailing on 2027-08-02 returns 150.00 in cash.",
+        "  100.00  Ben's Q  cash (taxes)",
+        "   50.00  Ann's P  cash (taxes)",
+        "A penalty of 1,500.00 travels with it.",
+        "2,000.00 is no longer refundable, and moving won't change that.",
+        "Canceling right after would return 150.00 in cash and 500.00 in credit.",
+        "",
+      ]
+  })
+}
+
+test "a quote to move says what's due on taxes, whatever the fare has over" with scenarios {
+  moving = "quote-move in B 2028-03-01 --fare 1500 --taxes 400"
+  with_taxes([paid_up], () => {
+    expect run_command("{moving} --on 2027-01-08").stdout.lines()[..5] == [
+      "Moving B to the 2028-03-01 sailing on 2027-01-08 returns 500.00 in cash.",
+      "  500.00  Ann's P  cash",
+      "100.00 would be due on taxes.",
+      "Canceling right after would return 1,800.00 in cash.",
+      "",
+    ]
+    expect run_command("{moving} --on 2027-08-18").stdout.lines()[..7] == [
+      "Moving B to the 2028-03-01 sailing on 2027-08-18 returns nothing.",
+      "  500.00  Ann's P  penalty",
+      "A penalty of 1,500.00 travels with it.",
+      "1,500.00 is no longer refundable, and moving won't change that.",
+      "100.00 would be due on taxes.",
+      "Canceling right after would return 300.00 in cash.",
+      "",
+    ]
+    expect run_command("quote-move in B 2028-03-01 --taxes=-1 --on 2027-01-08").exit_code == 2
+  })
+}
+
+const swapped_to_ben =
+  `{"date": "2027-03-01", "event": "swap_guest", "booking": "B", "guest": "Ben"}`
+
+test "after the line cancels, tax money moves along or goes back to its payer" with scenarios {
+  with_taxes([paid_up, swapped_to_ben, line_cancels], () => {
+    expect run_command("quote-move in B 2028-03-01 --on 2027-08-20").stdout.lines()[..3] == [
+      "Moving B to the 2028-03-01 sailing on 2027-08-20 returns nothing.",
+      "Canceling right after would return 2,300.00 in cash.",
+      "",
+    ]
+    expect run_command("quote-cancel in B --as-credit --on 2027-08-20").stdout.lines()[..3] == [
+      "Canceling B on 2027-08-20 returns 300.00 in cash and 2,000.00 in credit.",
+      "  2,000.00  Ann's P  refundable credit FCC-B-1 (use by 2028-08-20, not transferable)",
+      "    300.00  Ann's P  cash (taxes)",
+    ]
+  })
+}
+
 test "a name can't send control codes to the terminal" with scenarios {
   with_history([], () => {
     write_file("in", example.replace("Ann", `A\u001b[2J`))

@@ -36,6 +36,10 @@ pub fn lines(account: Account, day: Date, request: Request) -> List<Text> {
       out.push("{money.format(after.due)} would be due on the new fare.")
     }
 
+    if after.taxes_due > 0 {
+      out.push("{money.format(after.taxes_due)} would be due on taxes.")
+    }
+
     out.push("Canceling right after would return {summary(after.if_canceled)}.")
   }
 
@@ -57,6 +61,7 @@ fn receipt_table(offer: Offer) -> List<Text> {
 fn receipt_row(line: Line, day: Date) -> List<Text> {
   holding = line.holding
   outcome: Text = match line.outcome {
+    :cash if holding.position.kind == :tax => "cash (taxes)"
     :cash => "cash"
     :credit(credit) => "{kind_name(holding.position.kind.off_booking())} credit {credit.id} ({wording.terms(credit, day)})"
     :expired(credit) => "lost, since credit {credit.id} expired {credit.last_day()}"

@@ -19,8 +19,8 @@ pub data Offer {
   locked: Amount,   // What the guest keeps of the money that this booking made non-refundable.
 }
 
-// Where the booking would stand after a move.
-pub data Aftermath { due: Amount, if_canceled: Totals }
+// Where the booking would stand after a move. `due` is for the fare alone.
+pub data Aftermath { due: Amount, taxes_due: Amount = 0, if_canceled: Totals }
 
 pub data Quote {
   today: Offer,
@@ -93,9 +93,10 @@ fn prospect_on(take trial: Account, day: Date, request: Request) -> Prospect {
 
 fn after_moving(take trial: Account, day: Date, move: Move) -> Aftermath {
   _ = trial.apply(day, :move(move))
-  due = trial.amount_due(move.booking)
+  (due, taxes_due) = (trial.amount_due(move.booking), trial.taxes_due(move.booking))
   Aftermath {
     due,
+    taxes_due,
     if_canceled: trial.apply(day, :cancel(Cancel { booking: move.booking })).totals(),
   }
 }

@@ -223,7 +223,13 @@ test "a quote finds the same days as trying every one" (seed: u32, is_move: Bool
   held = pair.held
   id = held.bookings.keys().max_by(name => held.ledger.holdings(:booking(name)).size)
     else panic("the first event is a booking")
-  moved = Move { booking: id, sails: day(rng.between(40, 240)), fare: rng.choice([100, 300, 2000]) }
+  moved = Move {
+    booking: id,
+    sails: day(rng.between(40, 240)),
+    fare: rng.choice([100, 300, 2000]),
+    taxes: if rng.chance(0.5) { rng.choice([0, 60, 400]) } else { none },
+  }
+
   pair.check_quote(if is_move { :move(moved) } else { :cancel(Cancel { booking: id, as_credit }) })
 }
 
