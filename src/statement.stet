@@ -2,7 +2,7 @@
 import time { Date }
 import ./cruise/account { Account }
 import ./cruise/booking { Booking, PastSailing }
-import ./cruise/fund { Place }
+import ./cruise/fund { Kind, Place }
 import ./cruise/ledger { Holding }
 import ./cruise/money { Money }
 import ./cruise/names { Name }
@@ -14,6 +14,19 @@ table Category | title: Str {
   expired      | "Lost in expired credits"
   refunds      | "Refunded"
   penalties    | "Penalties"
+}
+
+// The columns of the totals.
+table Column  | title: Str {
+  paid        | "Paid"
+  taxes       | "Taxes"
+  promotional | "Promotional"
+}
+
+table column_of(kind: Kind) -> Column {
+  :refundable or :locked or :non_refundable => :paid
+  :tax                                      => :taxes
+  :promotional                              => :promotional
 }
 
 pub fn lines(account: Account, day: Date) -> List<Text> {
@@ -35,7 +48,8 @@ pub fn lines(account: Account, day: Date) -> List<Text> {
 
 fn section(account: Account, place: Place, title: Str) -> List<Text> {
   rows = account.ledger.holdings(place).map(holding => {
-    holding_row(holding, if place is :credit(_) { kind_name(holding.position.kind) } else { "" })
+    kind = holding.position.kind
+    holding_row(holding, if place is :credit(_) or kind == :tax { kind_name(kind) } else { "" })
   })
 
   heading: List<Text> = ["", title]
@@ -45,9 +59,11 @@ fn section(account: Account, place: Place, title: Str) -> List<Text> {
 fn booking_lines(account: Account, id: Name, booking: Booking, day: Date) -> List<Text> {
   trip = booking.trip
   has_sailed = booking.status == :active and trip.sails < day
+  has_taxes = booking.taxes > 0
   state: Text = match booking.status {
     :active if has_sailed => "sailed {trip.sails}"
     :active => "sails {trip.sails}, {money.format(account.amount_due(id))} due"
+      + if has_taxes { " on the fare" } else { "" }
     :canceled_by_line =>
       "the line canceled the {trip.sails} sailing, so it's free to move or cancel"
     :canceled => "canceled"
@@ -57,10 +73,12 @@ fn booking_lines(account: Account, id: Name, booking: Booking, day: Date) -> Lis
     "",
     "Booking {id} for {booking.guest}, {trip.ladder.name} fare of {money.format(trip.fare)}: {state}",
   ]
+  if has_taxes { out.push(describe_taxes(account, id, booking)) }
   out += booking.moves.map(describe_move)
   if not has_sailed and booking.penalty(day) > 0 {
+    returned = if has_taxes { "any fare money" } else { "anything" }
     out.push(
-      "  A penalty of {money.format(booking.penalty(day))} comes out before anything is returned."
+      "  A penalty of {money.format(booking.penalty(day))} comes out before {returned} is returned."
     )
   }
 
@@ -83,7 +101,15 @@ fn booking_lines(account: Account, id: Name, booking: Booking, day: Date) -> Lis
     )
   })
 
-  out + columns(rows, [:right])
+  tax_rows =
+    account.ledger.holdings(:taxes(id)).map(holding => holding_row(holding, kind_name(:tax)))
+  out + columns(rows + tax_rows, [:right])
+}
+
+fn describe_taxes(account: Account, id: Name, booking: Booking) -> Text {
+  taxes = "  Taxes are {money.format(booking.taxes)}"
+  if booking.status != :active { return "{taxes}." }
+  "{taxes}, with {money.format(account.taxes_due(id))} due."
 }
 
 fn describe_move(past: PastSailing) -> Text {
@@ -97,9 +123,8 @@ fn describe_move(past: PastSailing) -> Text {
 }
 
 fn summary(account: Account, day: Date) -> List<Text> {
-  var paid = Map<Category, Money>(), promotional = Map<Category, Money>()
+  var sums = Map<(Category, Column), Money>(), totals = Map<Column, Money>()
   for _, source in account.ledger.funds {
-    edit sums = if source.is_promotion() { promotional } else { paid }
     for position, amount in source.balances {
       category: Category = match position.place {
         :booking(_) | :taxes(_) => :bookings
@@ -110,19 +135,25 @@ fn summary(account: Account, day: Date) -> List<Text> {
         :penalty(_) => :penalties
       }
 
-      sums.get_or_insert(category, 0) += amount
+      column = column_of(position.kind)
+      sums.get_or_insert((category, column), 0) += amount
+      totals.get_or_insert(column, 0) += amount
     }
   }
 
-  var rows: List<List<Text>> = [["", "Paid", "Promotional"]]
+  shown = Column.all.filter(column => column != :taxes or totals.has(column))
+  var rows: List<List<Text>> = [[""]]
+  for column in shown { rows[0].push(column.title) }
   for category in Category.all {
-    rows.push([
-      category.title,
-      money.format(paid.get(category) else 0),
-      money.format(promotional.get(category) else 0),
-    ])
+    rows.push(totals_row(category.title, shown.map(column => sums.get((category, column)) else 0)))
   }
 
-  rows.push(["Total", money.format(paid.values().sum()), money.format(promotional.values().sum())])
-  columns(rows, [:left, :right, :right])
+  rows.push(totals_row("Total", shown.map(column => totals.get(column) else 0)))
+  columns(rows, [:left, :right, :right, :right])
+}
+
+fn totals_row(title: Str, amounts: [Money]) -> List<Text> {
+  var row: List<Text> = [title]
+  for amount in amounts { row.push(money.format(amount)) }
+  row
 }
