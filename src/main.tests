@@ -597,6 +597,20 @@ test "taxes rise before the sailing, and come back after it" with scenarios {
       "   40.00  Ben's Q  taxes",
       "  300.00  Ann's P  taxes",
     ]
+    expect run_command("trace in --on 2027-09-06").stdout.lines()[2..] == [
+      "Payment P: 2,300.00, owned by Ann",
+      "  2027-01-08  2,000.00  into booking B",
+      "  2027-01-08    300.00  into booking B (taxes)",
+      "  2027-09-05     20.00  booking B -> refund (taxes)",
+      "  2027-09-06    280.00  booking B -> refund (taxes)",
+      "  now         2,000.00  booking B",
+      "  now           300.00  refund (taxes)",
+      "",
+      "Payment Q: 40.00, owned by Ben",
+      "  2027-03-01  40.00  into booking B (taxes)",
+      "  2027-09-05  40.00  booking B -> refund (taxes)",
+      "  now         40.00  refund (taxes)",
+    ]
   })
 }
 

@@ -1,8 +1,8 @@
 // Follows each payment and promotion from the day it came in to where it is now.
 import time { Date }
 import ./cruise/account { Account }
-import ./cruise/fund { Fund, Movement, Place }
-import ./cruise/money
+import ./cruise/fund { Fund, Kind, Movement, Place }
+import ./cruise/money { Amount }
 import ./wording { columns, kind_name }
 
 pub fn lines(account: Account, day: Date) -> List<Text> {
@@ -17,11 +17,13 @@ pub fn lines(account: Account, day: Date) -> List<Text> {
 }
 
 fn rows(account: Account, source: Fund, day: Date) -> List<List<Text>> {
-  var found: List<List<Text>> = [
-    ["{source.received}", money.format(source.amount), "into {place_name(source.start.place)}"],
-  ]
+  var found = List<List<Text>>()
+  for (start, amount) in source.parts() {
+    found.push(row("{source.received}", amount, start.kind, "into {place_name(start.place)}"))
+  }
+
   for step in source.trail {
-    found.push(["{step.day}", money.format(step.amount), describe(step)])
+    found.push(row("{step.day}", step.amount, step.to.kind, describe(step)))
   }
 
   for position, amount in source.balances {
@@ -30,10 +32,14 @@ fn rows(account: Account, source: Fund, day: Date) -> List<List<Text>> {
       place.add(" ({kind_name(position.kind)}, {wording.terms(account.credits[id], day)})")
     }
 
-    found.push(["now", money.format(amount), place])
+    found.push(row("now", amount, position.kind, place))
   }
 
   found
+}
+
+fn row(when: Str, amount: Amount, kind: Kind, note: Str) -> List<Text> {
+  [when, money.format(amount), if kind == :tax { "{note} (taxes)" } else { note }]
 }
 
 fn describe(step: Movement) -> Text {

@@ -124,6 +124,13 @@ pub fn Fund.new(
 
 pub fn Fund.is_promotion(self) -> Bool { @start.kind == :promotional }
 
+// Returns its fare money and its tax money as they came in, leaving out a part that it doesn't
+// have.
+pub fn Fund.parts(self) -> List<(Position, Amount)> {
+  both: List<(Position, Amount)> = [(@start, @amount - @taxes), (@start.for_taxes(), @taxes)]
+  both.filter(((_, amount)) => amount > 0)
+}
+
 pub fn Fund.balance(self, position: Position) -> Amount { @balances.get(position) else 0 }
 
 pub spec fn Fund.held(self, place: Place, counted: Counted) -> Money {
