@@ -29,6 +29,8 @@ pub type Account {
     every position, _ in each.balances { is_real(position, each.owner, @bookings, @credits) }
   }
   claim every id, credit in @credits { credit.id == id }
+  // A booking never holds more tax money than its taxes, and a canceled one holds none.
+  claim every id: Name { @ledger.tax_money(id) <= room_for_taxes(@bookings, id) }
   // A credit's owner, expiry and restrictions never change.
   claim every method {
     every id, credit in old @credits { @credits.get(id) == credit }
@@ -44,6 +46,9 @@ pub type Account {
     every id: Name {
       @ledger.held(:penalty(id), :everything) == (old @ledger).held(:penalty(id), :everything)
     }
+  }
+  claim every method except [apply, pay, cancel, move, set_taxes, change_taxes, refund_taxes] {
+    every id: Name { @ledger.tax_money(id) == (old @ledger).tax_money(id) }
   }
   claim every method except [apply, cancel_by_line] {
     every place: Place {
@@ -127,6 +132,12 @@ pub fn Account.apply(edit self, day: Date, event: Event) -> Receipt {
     @ledger.unlocked_in(place) == (old @ledger).unlocked_in(place)
       or (event is :line_cancel(request) and place == :booking(request.booking))
   }
+
+  // Taxes are what was last asked for, and just the tax money that's beyond them comes back.
+  claim if succeeds { @has_followed_taxes(old self, event) }
+
+  // Setting the taxes changes nothing else.
+  claim if event is :set_taxes(_) { @differs_only_in_taxes(old self) }
 
   @check_not_past(day)
   var receipt = Receipt {}

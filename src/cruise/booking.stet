@@ -61,6 +61,10 @@ pub fn Booking.penalty_on_paid(self, day: Date) -> Amount {
 // The whole penalty that the booking has reached, whether or not it has been charged.
 pub spec fn Booking.reached(self, day: Date) -> Money { @charged + @penalty(day) }
 
+pub spec fn Booking.differs_only_in_taxes(self, other: Booking) -> Bool {
+  self == Booking { ..other, taxes: @taxes }
+}
+
 pub fn Booking.is_credit_only(self, day: Date) -> Bool {
   @status == :active and @trip.ladder.is_credit_only(time.days_between(day, @trip.sails))
 }

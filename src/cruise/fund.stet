@@ -62,6 +62,18 @@ pub type Fund {
     (position.kind == :promotional) == (@start.kind == :promotional)
   }
   claim every position, _ in @balances { position.kind != :locked or position.place is :booking(_) }
+  // Its tax money is on the booking that it was paid for, or was refunded. No other money joins it.
+  claim (@balances.get(@start.for_taxes()) else 0)
+      + (@balances.get(Position { place: :refund, kind: :tax }) else 0)
+    == @taxes
+  claim every position, _ in @balances {
+    if position.kind == :tax {
+      @start.place is :booking(_)
+        and (position == @start.for_taxes() or position == Position { place: :refund, kind: :tax })
+    } else {
+      position.place is not :taxes(_)
+    }
+  }
   // Only refundable money and tax money are ever refunded.
   claim every position, _ in @balances {
     position.place != :refund or position.kind is :refundable | :tax

@@ -40,6 +40,17 @@ pub spec fn Ledger.keeps_funds_of(self, earlier: Ledger) -> Bool {
   }
 }
 
+// Every cent of fare money is where it was, and is of the same kind.
+pub spec fn Ledger.keeps_fare_money_of(self, earlier: Ledger) -> Bool {
+  every id, was in earlier.funds {
+    @funds.get(id) is some(now) and every position: Position {
+      position.kind == :tax or now.balance(position) == was.balance(position)
+    }
+  }
+}
+
+pub spec fn Ledger.tax_money(self, booking: Name) -> Money { @held(:taxes(booking), :everything) }
+
 pub spec fn Ledger.unlocked_in(self, place: Place) -> Money {
   @funds.values().sum(each => each.unlocked_in(place))
 }
@@ -91,6 +102,7 @@ pub fn Ledger.receive(edit self, day: Date, holding: Holding, taxes: Amount = 0)
 pub fn Ledger.transfer(edit self, day: Date, holding: Holding, to: Position) {
   proved require fund.is_allowed(holding.position, to)
 
+  claim if holding.position.kind == :tax { @keeps_fare_money_of(old self) }
   claim @keeps_funds_of(old self)
   claim every place: Place {
     @unlocked_in(place) == (old self).unlocked_in(place)
@@ -125,6 +137,14 @@ pub fn Ledger.transfer(edit self, day: Date, holding: Holding, to: Position) {
 pub fn Ledger.holdings(self, place: Place) -> List<Holding> {
   claim every holding in result { @has(holding) and holding.position.place == place }
   claim every holding in result { holding.position.kind != :locked or place is :booking(_) }
+  claim every holding in result {
+    if place is :taxes(_) {
+      holding.position == Position { place, kind: :tax }
+    } else {
+      place == :refund or holding.position.kind != :tax
+    }
+  }
+
   claim every counted: Counted {
     result.sum(holding => holding.held(place, counted)) == @held(place, counted)
   }

@@ -8,6 +8,7 @@ fn Account.cancel(edit self, day: Date, request: Cancel) -> Receipt {
   }
 
   claim @spares_other_bookings(old self, request.booking)
+  claim if succeeds { @has_followed_taxes(old self, :cancel(request)) }
 
   id = request.booking
   @booking(id).check_open(day)
@@ -25,6 +26,7 @@ fn Account.move(edit self, day: Date, request: Move) -> Receipt {
   }
 
   claim @spares_other_bookings(old self, request.booking)
+  claim if succeeds { @has_followed_taxes(old self, :move(request)) }
 
   id = request.booking
   booking = @booking(id)
@@ -42,7 +44,17 @@ fn Account.move(edit self, day: Date, request: Move) -> Receipt {
 
   var receipt = @release(day, id, keep: fare, as_credit: false)
   @bookings[id].move(day, trip, receipt.totals().penalty, receipt.penalty_from_paid())
-  if request.taxes is some(taxes) { receipt.lines += @change_taxes(day, id, taxes) }
+  prove @has_moved(old self, day, request, receipt)
+  prove every name: Name { @ledger.tax_money(name) == (old @ledger).tax_money(name) }
+  prove every name: Name { taxes_of(@bookings, name) == taxes_of(old @bookings, name) }
+
+  if request.taxes is some(taxes) {
+    refunds = @change_taxes(day, id, taxes)
+    prove penalties(refunds) == 0
+    prove @has_settled(old self, day, id, fare)
+    receipt.lines += refunds
+  }
+
   receipt
 }
 
@@ -81,6 +93,12 @@ fn Account.set_taxes(edit self, day: Date, request: SetTaxes) -> Receipt {
 }
 
 fn Account.change_taxes(edit self, day: Date, id: Name, taxes: Amount) -> List<Line> {
+  proved require @bookings.has(id)
+
+  claim @has_kept_taxes(old self, id, taxes) and @differs_only_in_taxes(old self)
+  claim taxes_of(@bookings, id) == taxes and @spares_other_bookings(old self, id)
+  claim every line in result { is_tax_refund(line) }
+
   lines = @refund_taxes(day, id, keep: taxes)
   @bookings[id].set_taxes(taxes)
   lines
@@ -88,9 +106,21 @@ fn Account.change_taxes(edit self, day: Date, id: Name, taxes: Amount) -> List<L
 
 // Leaves up to `keep` of tax money on a booking, and refunds the rest, the last paid first.
 fn Account.refund_taxes(edit self, day: Date, id: Name, keep: Amount) -> List<Line> {
+  claim identical(self, Account { ..old self, ledger: @ledger })
+  claim @has_kept_taxes(old self, id, keep) and @ledger.keeps_fare_money_of(old @ledger)
+  claim every line in result { is_tax_refund(line) }
+
   holdings = @ledger.holdings(:taxes(id))
   var lines = List<Line>(), surplus = ledger.total_of(holdings) - keep
-  for whole in reverse holdings {
+  prove ledger.total_of(holdings) == @ledger.tax_money(id)
+  for at, whole in reverse holdings {
+    invariant @ledger.keeps_fare_money_of(old @ledger)
+    invariant spares_other_places(@ledger, old @ledger, id)
+    invariant @ledger.tax_money(id) == keep + surplus
+    invariant surplus <= holdings[..at].sum(each => each.amount)
+    invariant min(surplus, 0) == min((old @ledger).tax_money(id) - keep, 0)
+    invariant @ledger.tax_money(id) <= (old @ledger).tax_money(id)
+
     if surplus <= 0 { break }
     holding = Holding { ..whole, amount: min(surplus, whole.amount) }
     @ledger.transfer(day, holding, Position { place: :refund, kind: :tax })

@@ -146,6 +146,43 @@ spec fn Account.honors_terms(self, day: Date, id: Name, line: Line) -> Bool {
     and @keeps_restrictions(line)
 }
 
+spec fn taxes_of(bookings: Map<Name, Booking>, id: Name) -> Money { bookings.get(id)?.taxes else 0 }
+
+spec fn room_for_taxes(bookings: Map<Name, Booking>, id: Name) -> Money {
+  if bookings.get(id)?.status == :canceled { 0 } else { taxes_of(bookings, id) }
+}
+
+// Returns none if the event leaves the booking's taxes as they are.
+spec fn taxes_asked(event: Event, id: Name) -> Amount? {
+  match event {
+    :book(request) if request.booking == id => request.taxes
+    :move(request) if request.booking == id => request.taxes
+    :set_taxes(request) if request.booking == id => request.taxes
+    else => none
+  }
+}
+
+spec fn Account.has_followed_taxes(self, earlier: Account, event: Event) -> Bool {
+  every id: Name {
+    had = earlier.ledger.tax_money(id)
+    taxes = taxes_asked(event, id) else taxes_of(earlier.bookings, id)
+    taxes_of(@bookings, id) == taxes
+      and @ledger.tax_money(id) == match event {
+        :pay(paid) if paid.booking == id => had + paid.taxes
+        :cancel(request) if request.booking == id => 0
+        else => min(had, taxes)
+      }
+  }
+}
+
+spec fn Account.differs_only_in_taxes(self, earlier: Account) -> Bool {
+  @ledger.keeps_fare_money_of(earlier.ledger)
+    and identical(@credits, earlier.credits)
+    and every id, was in earlier.bookings {
+      @bookings.get(id) is some(now) and now.differs_only_in_taxes(was)
+    }
+}
+
 spec fn Account.spares_other_bookings(self, earlier: Account, id: Name) -> Bool {
   every other: Name {
     other == id
@@ -171,6 +208,7 @@ spec fn leaving(shares: [Share], id: Name, counted: Counted) -> Money {
 
 spec fn Account.is_on(self, id: Name, holding: Holding) -> Bool {
   holding.position.place == :booking(id)
+    and holding.position.kind != :tax
     and @ledger.funds.get(holding.source)?.owner == holding.owner
 }
 
@@ -187,4 +225,24 @@ spec fn Account.can_post(self, id: Name, line: Line) -> Bool {
       may_hold(@credits, credit.id, line.holding.owner, line.holding.position.kind)
     :penalty => true
   }
+}
+
+// The booking kept the tax money that fits in `keep`, and no other money on any booking has moved.
+spec fn Account.has_kept_taxes(self, earlier: Account, id: Name, keep: Amount) -> Bool {
+  @ledger.tax_money(id) == min(earlier.ledger.tax_money(id), keep)
+    and spares_other_places(@ledger, earlier.ledger, id)
+}
+
+spec fn spares_other_places(now: Ledger, earlier: Ledger, id: Name) -> Bool {
+  every place: Place {
+    every counted: Counted {
+      place == :taxes(id)
+        or place == :refund
+        or now.held(place, counted) == earlier.held(place, counted)
+    }
+  }
+}
+
+spec fn is_tax_refund(line: Line) -> Bool {
+  line.outcome is :cash and line.holding.position.kind == :tax and line.holding.position.via is none
 }
