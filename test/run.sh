@@ -52,6 +52,24 @@ awk 'BEGIN {
 expect_line 'G2000  *promotional credit FCC-B-2000 ' quote-cancel renewals.json B --on 2020-01-01
 expect_line 'returns 1,999.00 in credit' quote-move renewals.json B 2020-07-01 --fare 1 --on 2020-01-01
 
+# 2,000 payments each have a part for taxes, which are then lowered 1,000 times.
+awk 'BEGIN {
+  on = "\"date\": \"2020-01-01\", \"booking\": \"B\", \"event\""
+  print "{\"ladders\": [{\"name\": \"all\", \"credit_months\": 1, \"steps\": [{\"percent\": 100}]}],"
+  printf "\"events\": [{%s: \"book\", \"guest\": \"Ann\", \"sails\": \"2020-06-01\", ", on
+  print "\"fare\": 2000, \"taxes\": 2000, \"ladder\": \"all\"}"
+  for (n = 1; n <= 2000; n++) {
+    printf ",{%s: \"pay\", \"id\": \"P%d\", \"payer\": \"Ann\", \"amount\": 2, \"taxes\": 1}\n", on, n
+  }
+  for (n = 1; n <= 1000; n++) printf ",{%s: \"set_taxes\", \"taxes\": %.2f}\n", on, 2000 - n * 1.5
+  print "]}"
+}' > taxes.json
+
+expect_line 'Refunded  *0.00  *1,500.00' statement taxes.json --on 2020-01-01
+expect_line 'now  *1.00  refund (taxes)' trace taxes.json --on 2020-01-01
+expect_line 'returns 500.00 in cash' quote-cancel taxes.json B --on 2020-01-01
+expect_line 'returns 400.00 in cash' quote-move taxes.json B 2020-07-01 --taxes 100 --on 2020-01-01
+
 # Output that can't be written has its own exit code.
 if [ -w /dev/full ]; then
   code=0
