@@ -47,15 +47,16 @@ Events are in date order. Each has a `date`, an `event`, and these fields (`?` m
 
 | `event` | Fields | What it does |
 |-|-|-|
-| `book` | `booking`, `guest`, `sails`, `fare`, `ladder` | Opens a booking. |
-| `pay` | `id`, `booking`, `payer`, `amount` | Adds money, which stays the payer's. |
+| `book` | `booking`, `guest`, `sails`, `fare`, `ladder`, `taxes?` | Opens a booking. |
+| `pay` | `id`, `booking`, `payer`, `amount`, `taxes?` | Adds money, which stays the payer's. `taxes` is the part of it that's for taxes. |
 | `promotion` | `id`, `owner`, `amount`, `expires`, `restrictions?` | Gives a promotional credit. The restrictions are `transferable?`, `sail_by?` and `ladders?`. |
-| `redeem` | `credit`, `booking`, `amount` | Puts credit on a booking. |
+| `redeem` | `credit`, `booking`, `amount` | Puts credit toward a booking's fare. |
 | `swap_guest` | `booking`, `guest` | Changes who sails. |
-| `move` | `booking`, `sails`, `fare?`, `ladder?` | Changes the sailing. The penalty reached so far travels along. |
+| `move` | `booking`, `sails`, `fare?`, `ladder?`, `taxes?` | Changes the sailing. The penalty reached so far travels along. |
 | `line_cancel` | `booking` | The line cancels. The guest's next `move` or `cancel` has no penalty. |
-| `cancel` | `booking`, `as_credit?` | Charges the penalty and returns the rest. With `as_credit`, cash is taken as refundable credit. |
+| `cancel` | `booking`, `as_credit?` | Charges the penalty and returns the rest. With `as_credit`, fare money that would be cash is taken as refundable credit. |
 | `cash_out` | `credit` | Refunds a credit's refundable money, even after it expires. |
+| `set_taxes` | `booking`, `taxes` | Changes a booking's taxes. After the sailing day, it can't raise them. |
 
 Two people who share a cabin should have a booking each. On one booking they don't share a penalty:
 the money that was there first bears it.
@@ -65,6 +66,33 @@ would have is renewed. It comes back in a new promotional credit, for the same p
 
 The credits that a booking B gives rise to are named `FCC-B-1`, `FCC-B-2` and so on.
 [NOTES.md](NOTES.md) has the finer rules.
+
+## Taxes and port fees
+
+A booking's `taxes` are owed on top of its fare, and are 0 if left out. The part of a payment that's
+for them is tax money, and the rest is fare money. Money never crosses between the two, and credit
+pays only the fare.
+
+Penalties are figured on the fare, and taken only from fare money. When the guest cancels, all tax
+money goes back in cash to whoever paid it, however late that is. In
+[examples/taxes.json](examples/taxes.json), Ann has paid a fare of 2,000 and 300 in taxes. The taxes
+then rose by 40, which Ben paid. Two weeks before she sails,
+
+    tmp/main quote-cancel examples/taxes.json MED --on 2027-08-18
+
+prints:
+
+    Canceling MED on 2027-08-18 returns 340.00 in cash.
+      2,000.00  Ann's VISA-1  penalty
+         40.00  Ben's AMEX-2  cash (taxes)
+        300.00  Ann's VISA-1  cash (taxes)
+
+    Waiting doesn't make this worse.
+    The last day to do it is 2027-09-01.
+
+Taxes change by `set_taxes`, or by a `move` that gives them, which `quote-move --taxes 150` tries out.
+Tax money beyond the new taxes comes back in cash at once, the last paid first, and any shortfall is
+due. If the ship skips a port, or the guest misses it, use `set_taxes` to lower them after the sailing.
 
 ## The library
 
@@ -86,7 +114,10 @@ pub fn cash_back(history_json: Str, today: Date) -> (Amount, Date?) {
 }
 ```
 
-`account.ledger.funds` has each payment and promotion, with its owner, trail and balances.
+`account.ledger.funds` has each payment and promotion, with its owner, trail and balances. Tax money
+has the kind `:tax`, there and on receipts, whose cash includes it. A booking's fare money is in the
+place `:booking(id)`, and its tax money in `:taxes(id)`. `account.amount_due` gives what's due on the
+fare, and `account.taxes_due` what's due on taxes. A move's quote has both in its `aftermath`.
 
 ## What's proved, and what's tested
 
@@ -97,20 +128,27 @@ are defined in promises.stet beside it.
 - At each move or cancellation, promotions make no difference to how much paid money stays, how much
   is charged, or how much of the penalty it still owes. That a whole history treats each payment just
   as it would without promotions is only tested.
-- Each payment is recorded in full, as refundable money on its booking, and keeps its owner. Its parts
-  in bookings, credits, refunds and penalties always add up to it, and agree with its trail, which is
-  only ever added to.
+- Each payment is recorded in full on its booking, and keeps its owner. The part for taxes is tax
+  money, and the rest is refundable. Its parts in bookings, credits, refunds and penalties always add
+  up to it, and agree with its trail, which is only ever added to.
+- Every cent of a payment's tax money is on the booking that it was paid for, or is recorded as
+  refunded under that payment. No other money becomes tax money.
+- A booking has the taxes that it was last given. It never holds more tax money than that, and holds
+  none once the guest has canceled. Short of that cancellation, only what's beyond its taxes leaves.
+- `set_taxes` changes no fare money, credit, trip or penalty. At a move or a cancellation, taxes make
+  no difference to how much fare money stays, how much is charged, or what penalty travels. That a
+  whole history treats fare money just as it would without taxes is only tested.
 - A booking has the sailing, fare and ladder that it was booked on or last moved to.
 - The booking or credit where a cent lies exists, and a credit holds only its owner's money. It never
   holds both promotional and paid money.
 - Money never leaves a refund or a penalty.
-- Only refundable money is refunded. Nothing makes money refundable again, except that the line's
-  cancellation may unlock what's on that booking. That it does, and that a credit-only step locks the
-  money in the first place, is only tested.
-- The guest's cancellation empties the booking and charges exactly its penalty, as far as its money
-  goes. A move charges the part of that which the new fare can't hold, and the rest of the penalty
-  travels. No other event charges anything. After a promotion has been charged at a move, paid money
-  has a higher penalty of its own (question 5 in NOTES.md).
+- Only refundable money and tax money are refunded. Nothing makes money refundable again, except that
+  the line's cancellation may unlock what's on that booking. That it does, and that a credit-only step
+  locks the money in the first place, is only tested.
+- The guest's cancellation empties the booking and charges exactly its penalty, as far as its fare
+  money goes. A move charges the part of that which the new fare can't hold, and the rest of the
+  penalty travels. No other event charges anything. After a promotion has been charged at a move, paid
+  money has a higher penalty of its own (question 5 in NOTES.md).
 - No event lowers a booking's penalty, counting what's been charged, except that booking's
   cancellation by the guest or the line. Waiting doesn't lower it either.
 - A promotion gets the expiry and restrictions that it was given with. A credit's owner, expiry and
@@ -132,6 +170,7 @@ model of the whole account (src/cruise/model.tests), which calls none of the lib
 - the day on which each step begins
 - which events are refused, and why, including for a credit's expiry and restrictions
 - whose money is charged or comes back, whether as cash, credit or expired credit
+- that the tax money which was paid last comes back first
 - how new credits are numbered, and which amounts share one
 - that a receipt and its totals agree with the ledger, though the penalty of a move or a cancellation
   is proved to

@@ -2,6 +2,7 @@
 import server/scenarios { CommandResult, run_command, write_file }
 
 const example: Str = embed "../examples/rebooked.json"
+const taxes_example: Str = embed "../examples/taxes.json"
 const expected_statement: Str = embed "../test/expected/statement.txt"
 const expected_trace: Str = embed "../test/expected/trace.txt"
 const expected_cancel: Str = embed "../test/expected/quote-cancel.txt"
@@ -377,6 +378,20 @@ fn with_taxes(more: [Str], scene: fn()) { with_events([taxed_booking] + more, sc
 
 // Replaces the events that follow that booking.
 fn write_taxed(more: [Str]) { write_file("in", history_of([taxed_booking] + more)) }
+
+test "the example of taxes in README.md" with scenarios {
+  scenarios.run(main, autostart: false, files: [("in", taxes_example)], () => {
+    expect run_command("quote-cancel in MED --on 2027-08-18").stdout.lines() == [
+      "Canceling MED on 2027-08-18 returns 340.00 in cash.",
+      "  2,000.00  Ann's VISA-1  penalty",
+      "     40.00  Ben's AMEX-2  cash (taxes)",
+      "    300.00  Ann's VISA-1  cash (taxes)",
+      "",
+      "Waiting doesn't make this worse.",
+      "The last day to do it is 2027-09-01.",
+    ]
+  })
+}
 
 test "a quote's cash includes tax money on every day" with scenarios {
   with_taxes([paid_up], () => {
