@@ -1,11 +1,14 @@
 # Notes
 
 ## Open questions
-The owner has decided questions 1 to 13, which are at the end. This one was decided without the owner.
+The owner has decided questions 1 to 14, which are at the end. This one was decided without the owner.
 
-14. **Can taxes that are still due be paid after the sailing day?** No, since `set_taxes` is the one
-    change allowed then. The statement goes on showing them as due. The other way is to accept a late
-    payment that's all for taxes.
+15. **Does a promotion that's left behind come back whole if the penalty needs it?** No, though the
+    ticket makes no exception. It pays the part of the penalty that the booking's other fare money
+    can't cover, and the rest comes back. Say a fare of 2,000 is paid with 100 and a promotion of 1,900,
+    and the penalty is 1,000. If all 1,900 came back, moving and then canceling would cost 100 and not
+    1,000, which breaks rule 2. So the move charges 900, and the quote shows it. As with a cheaper
+    fare, that's lost even if she sails, and question 5 applies. The other way is to refuse such a move.
 
 ## Rules that must always hold
 1. Promotional credit never turns into cash, however often it's renewed. Over a whole history, it
@@ -25,6 +28,8 @@ The owner has decided questions 1 to 13, which are at the end. This one was deci
 10. A booking never holds more tax money than its taxes, and a canceled one holds none.
 11. Taxes make no difference to what happens to fare money: its penalties, credits and refunds are as
     they'd be without them.
+12. A promotion is never on a booking whose sailing or ladder it doesn't allow.
+13. A move that no promotion would have stopped does just the same with `leave_promotions` as without.
 
 ## Other rules
 - A ladder's penalty is rounded down to the cent, and is at most the fare of the sailing that it's
@@ -45,15 +50,22 @@ The owner has decided questions 1 to 13, which are at the end. This one was deci
 - A promotion whose `sail_by` comes before its `expires` has expired once that day has passed.
 - When money leaves a trip that the line canceled, paid money gets a credit that lasts at least as
   long as a new one, with its old restrictions.
-- Promotional money that leaves such a trip, by a cancellation or as a move's surplus, goes back to its
-  credit if that can be used until the new date. Otherwise it's renewed in a new promotional credit,
-  whose expiry, and sail-by date if it has one, are each the later of the old date and the new date.
+- Promotional money that leaves such a trip, by a cancellation, as a move's surplus or by being left
+  behind, goes back to its credit if that can be used until the new date. Otherwise it's renewed in a
+  new promotional credit, whose expiry, and sail-by date if it has one, are each the later of the old
+  date and the new date.
 - Only the money that leaves is renewed. What's in the old credit, or stays on the booking, isn't.
 - A renewed promotion is numbered after the credits that the same event issues for paid money, and
   never shares one with it. Promotions that one event renews with the same owner and terms share a
   credit, in whatever order they list their ladders.
 - A credit with both kinds of paid money spends the non-refundable first.
-- A move or a swap is refused if any credit on the booking doesn't allow the new trip or guest.
+- A swap is refused if any credit on the booking doesn't allow the new guest. A move is refused if one
+  doesn't allow the new trip, unless it's a promotion and the move has `leave_promotions`.
+- Such a move takes all of that promotion off the booking, even if its renewal would allow the new
+  trip. The other money is kept, charged or returned just as if that promotion weren't there.
+- A promotion that's left behind is charged only what the penalty exceeds all the other fare money by,
+  whatever their "use by" days (question 15). It's listed, and its renewal is numbered, in its usual
+  turn among the promotions.
 - A booking can't hold more fare money than its fare. It can be changed through its sailing day. After
   that, the only change is a `set_taxes` that doesn't raise its taxes.
 - A trip that the line canceled takes no payments, swaps or `set_taxes` until it's moved. Its tax money
@@ -91,11 +103,13 @@ The owner has decided questions 1 to 13, which are at the end. This one was deci
    all of it. The quote gives the day.
 9. **A promotion gets more time when the line cancels,** as the rules above say.
 10. **A penalty that travels isn't charged if the guest sails.** Only a cancellation charges it, or a
-    move whose fare can't hold it.
+    move whose fare can't hold it. For a move that leaves a promotion behind, see question 15.
 11. **Of two promotions, the one with the earlier "use by" day is used first.** That's the earlier of
     its expiry and its sail-by date.
-12. **A move past a promotion's sail-by date is refused,** even if all of that promotion would leave as
-    surplus, and even on a trip that the line canceled. The guest can cancel and book again.
+12. **Without `leave_promotions`, a move past a promotion's sail-by date is refused,** even if all of
+    that promotion would leave as surplus, and even on a trip that the line canceled.
 13. **A history that no longer adds up by newer rules is refused at that event,** and has to be
     corrected by hand. That happens if it spends money from a promotion's old credit that has now been
     renewed or charged, or names a credit whose number a renewal has taken.
+14. **Taxes that are still due can't be paid after the sailing day,** since `set_taxes` is the one
+    change allowed then. The statement goes on showing them as due.
