@@ -208,9 +208,18 @@ fn Account.check_payable(self, day: Date, id: Name, for_fare: Amount, for_taxes:
   fail Refusal.overpaid_with_taxes(fare_due, taxes_due)
 }
 
-fn Account.check_credits_allow(self, id: Name, guest: Name, trip: Trip) {
+fn Account.check_credits_allow(
+  self,
+  id: Name,
+  guest: Name,
+  trip: Trip,
+  leave_promotions: Bool = false,
+) {
   for holding in @ledger.holdings(:booking(id)) {
-    if @credit_behind(holding) is some(credit) { credit.check_allows(guest, trip) }
+    credit = @credit_behind(holding) else continue
+    if not (leave_promotions and credit.is_left_behind_by(trip)) {
+      credit.check_allows(guest, trip)
+    }
   }
 }
 

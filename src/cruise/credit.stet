@@ -50,6 +50,12 @@ fn Restrictions.covers_ladders_of(self, other: Restrictions) -> Bool {
   wanted.all(name => allowed.has(name))
 }
 
+// Says whether this is a promotion that doesn't allow the trip's date or ladder.
+pub fn Credit.is_left_behind_by(self, trip: Trip) -> Bool {
+  is_too_late = @restrictions.sail_by is some(last) and trip.sails > last
+  @is_promotional and (is_too_late or @restrictions.ladders?.has(trip.ladder.name) == false)
+}
+
 // The restrictions go on applying for as long as the credit's money is on a booking.
 pub fn Credit.check_allows(self, guest: Name, trip: Trip) {
   // A credit that hasn't expired is worth something: it pays for its owner to sail that very day.

@@ -46,13 +46,15 @@ pub data Redeem { credit: Name, booking: Name, amount: PositiveAmount }
 pub data SwapGuest { booking: Name, guest: Name }
 
 // Changes a booking's sailing. The fare, the ladder and the taxes stay the same unless they're
-// given.
+// given. With `leave_promotions`, a promotion that doesn't allow the new trip comes off the
+// booking, where it would otherwise stop the move.
 pub data Move {
   booking: Name,
   sails: Date,
   fare: PositiveAmount? = none,
   ladder: Name? = none,
   taxes: Amount? = none,
+  leave_promotions: Bool = false,
 }
 
 // The line cancels the trip. The guest can then move or cancel with no penalty, at any time.

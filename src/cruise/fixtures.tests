@@ -102,8 +102,9 @@ pub fn move(
   fare: PositiveAmount? = none,
   ladder: Name? = none,
   taxes: Amount? = none,
+  leave_promotions: Bool = false,
 ) -> Event {
-  :move(event.Move { booking, sails: day(sails), fare, ladder, taxes })
+  :move(event.Move { booking, sails: day(sails), fare, ladder, taxes, leave_promotions })
 }
 
 pub fn set_taxes(booking: Name, taxes: Amount) -> Event {

@@ -13,7 +13,7 @@ fn Account.cancel(edit self, day: Date, request: Cancel) -> Receipt {
   id = request.booking
   @booking(id).check_open(day)
 
-  var receipt = @release(day, id, keep: 0, as_credit: request.as_credit)
+  var receipt = @release(day, id, next: none, as_credit: request.as_credit)
   receipt.lines += @refund_taxes(day, id, keep: 0)
   @bookings[id].cancel(receipt.totals().penalty)
   receipt
@@ -40,9 +40,9 @@ fn Account.move(edit self, day: Date, request: Move) -> Receipt {
   }
 
   trip.check_not_sailed(day)
-  @check_credits_allow(id, booking.guest, trip)
+  @check_credits_allow(id, booking.guest, trip, request.leave_promotions)
 
-  var receipt = @release(day, id, keep: fare, as_credit: false)
+  var receipt = @release(day, id, next: trip, as_credit: false)
   @bookings[id].move(day, trip, receipt.totals().penalty, receipt.penalty_from_paid())
   prove @has_moved(old self, day, request, receipt)
   prove every name: Name { @ledger.tax_money(name) == (old @ledger).tax_money(name) }
@@ -131,10 +131,12 @@ fn Account.refund_taxes(edit self, day: Date, id: Name, keep: Amount) -> List<Li
   lines
 }
 
-// Leaves up to `keep` of fare money on a booking, charges the part of its penalty that doesn't fit
-// in that, and gives the rest back.
-fn Account.release(edit self, day: Date, id: Name, keep: Amount, as_credit: Bool) -> Receipt {
+// Leaves on a booking the fare money that can go toward its next trip, if it has one. Charges the
+// part of its penalty that doesn't fit in that, and gives the rest back.
+fn Account.release(edit self, day: Date, id: Name, next: Trip?, as_credit: Bool) -> Receipt {
   proved require @bookings.has(id)
+
+  spec keep = next?.fare else 0
 
   claim @has_settled(old self, day, id, keep)
   claim every line in result.lines { (old self).honors_terms(day, id, line) }
@@ -145,15 +147,20 @@ fn Account.release(edit self, day: Date, id: Name, keep: Amount, as_credit: Bool
   booking = @bookings[id]
   if booking.is_credit_only(day) { @lock(day, id) }
 
-  stakes = @ledger.holdings(:booking(id))
-    .map(holding => Stake { holding, origin: @credit_behind(holding) })
+  stakes = @ledger.holdings(:booking(id)).map(holding => @stake(holding, next))
   prove stakes.sum(stake => stake.holding.amount) == (old @ledger).held(:booking(id), :everything)
   prove stakes.sum(stake => if stake.is_paid() { stake.holding.amount } else { 0 })
     == (old @ledger).held(:booking(id), :paid_only)
 
-  charge = max(booking.penalty(day) - keep, 0)
-  paid_charge = max(booking.penalty_on_paid(day) - keep, 0)
-  shares = settlement.divide(stakes, keep, charge, paid_charge)
+  fare: Amount = next?.fare else 0
+  charge = max(booking.penalty(day) - fare, 0)
+  paid_charge = max(booking.penalty_on_paid(day) - fare, 0)
+
+  // A cancellation bills nothing beyond the booking's money. So a promotion that's left behind has
+  // to pay what the rest can't cover, or moving and then canceling would erase that much.
+  others = stakes.sum(stake => if stake.is_left_behind { 0 } else { stake.holding.amount })
+  uncovered = max(booking.penalty(day) - others, 0)
+  shares = settlement.divide(stakes, fare, charge, paid_charge, uncovered)
   prove leaving(shares, id, :everything)
     == shares.sum(share => share.charged) + shares.sum(share => share.returned)
   prove leaving(shares, id, :paid_only)
@@ -168,6 +175,12 @@ fn Account.release(edit self, day: Date, id: Name, keep: Amount, as_credit: Bool
   lines = @receipt_lines(day, id, shares, as_credit)
   @post(day, id, lines)
   Receipt { lines }
+}
+
+fn Account.stake(self, holding: Holding, next: Trip?) -> Stake {
+  origin = @credit_behind(holding)
+  is_left_behind = next is some(trip) and origin is some(credit) and credit.is_left_behind_by(trip)
+  Stake { holding, origin, is_left_behind }
 }
 
 // Says where the money that leaves a booking goes, and issues the credits that it needs. Promotions

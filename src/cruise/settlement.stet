@@ -10,7 +10,11 @@ import ./money { Amount }
 const end_of_calendar = Date { year: 9999, month: 12, day: 31 }
 
 // Money on a booking, and the credit that it came from unless it was paid directly.
-pub data Stake { holding: Holding, origin: Credit? }
+pub data Stake {
+  holding: Holding,
+  origin: Credit?,
+  is_left_behind: Bool = false,  // It's a promotion that doesn't allow the booking's next trip.
+}
 
 pub data Share { stake: Stake, kept: Amount, charged: Amount, returned: Amount }
 pub type Form = cash | same_credit(Credit) | new_credit(expires: Date, restrictions: Restrictions)
@@ -37,7 +41,14 @@ fn in_turn(stakes: [Stake]) -> List<Stake> {
 
 // Keeps up to `keep` on the booking, takes a penalty, and returns the rest. The penalty is up to
 // `paid_charge` of paid money, and if that comes to less than `charge`, promotions make it up.
-pub fn divide(stakes: [Stake], keep: Amount, charge: Amount, paid_charge: Amount) -> List<Share> {
+// What's left behind has no part in that. None of it is kept, and it pays up to `uncovered`.
+pub fn divide(
+  stakes: [Stake],
+  keep: Amount,
+  charge: Amount,
+  paid_charge: Amount,
+  uncovered: Amount = 0,
+) -> List<Share> {
   proved require charge <= paid_charge
 
   spec held = stakes.sum(stake => stake.holding.amount)
@@ -60,7 +71,7 @@ pub fn divide(stakes: [Stake], keep: Amount, charge: Amount, paid_charge: Amount
     == max(paid - keep - paid_charge, 0)
 
   ordered = in_turn(stakes)
-  var shares = List<Share>(), to_keep = keep, taken: Amount = 0
+  var shares = List<Share>(), to_keep = keep, taken: Amount = 0, to_cover = uncovered
   for at, stake in ordered {
     spec seen = ordered[..at].sum(each => each.holding.amount)
     spec paid_seen = ordered[..at].sum(each => if each.is_paid() { each.holding.amount } else { 0 })
@@ -78,6 +89,13 @@ pub fn divide(stakes: [Stake], keep: Amount, charge: Amount, paid_charge: Amount
       == max(paid_seen - keep - paid_charge, 0)
 
     amount = stake.holding.amount
+    if stake.is_left_behind {
+      covered = min(amount, to_cover)
+      shares.push(Share { stake, kept: 0, charged: covered, returned: amount - covered })
+      to_cover -= covered
+      continue
+    }
+
     kept = min(amount, to_keep)
     limit = if stake.holding.is_paid() { paid_charge } else { charge }
     charged = min(amount - kept, max(limit - taken, 0))
