@@ -157,7 +157,14 @@ pub fn random_event(edit rng: random.Rng, account: Account, today: Int) -> Event
     }
     7..=12 => redeem(credit, booking, if 0 < balance < amount { balance } else { amount })
     13 => swap_guest(booking, person)
-    14 | 15 => move(booking, later, fare, ladder_name, if rng.chance(0.5) { taxes } else { none })
+    14 | 15 => move(
+      booking,
+      later,
+      fare,
+      ladder_name,
+      if rng.chance(0.5) { taxes } else { none },
+      leave_promotions: rng.chance(0.5),
+    )
     16 => line_cancel(booking)
     17 | 18 => cancel(booking, as_credit: rng.below(2) == 0)
     19 => pay(id, booking, 50, person, taxes: 50)
@@ -188,8 +195,8 @@ pub fn careless_event(edit rng: random.Rng, account: Account, today: Int) -> Eve
     2 => promotion(id, 500, near + rng.below(2) * 100, Restrictions { ladders: [ladder_name] })
     3 => redeem(credit, booking, 100)
     4 => swap_guest(booking, "Cy")
-    5 => move(booking, near, ladder: ladder_name)
-    6 => move(booking, today + 300)
+    5 => move(booking, near, ladder: ladder_name, leave_promotions: rng.chance(0.5))
+    6 => move(booking, today + 300, leave_promotions: rng.chance(0.5))
     7 => line_cancel(booking)
     8 => cancel(booking)
     9 | 10 => set_taxes(booking, Money.units(rng.below(3) * 10_000 + rng.below(2)))

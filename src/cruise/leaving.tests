@@ -1,11 +1,16 @@
 // Checks the moves that leave a promotion behind.
+import random
 import ./account { Account }
 import ./credit { Restrictions }
-import ./event { Event }
-import ./fixtures { booked, cancel, day, line_cancel, move, pay, promotion, redeem, swap_guest }
+import ./event { Event, Move }
+import ./fixtures {
+  book, random_ladders, booked, cancel, day, line_cancel, move, pay, promotion, redeem, swap_guest,
+}
+import ./model { Model }
 import ./money { Amount, PositiveAmount }
 import ./names { Name }
 import ./receipt { Receipt, Totals }
+import ./renewals { Pair, random_promotion }
 
 // Ann puts promotion G on B1, and then these events happen. G is for standard fares through
 // day 200.
@@ -77,4 +82,57 @@ test "a move that's refused for another reason leaves the promotion on the booki
   expect account.apply(day(101), leave()) fails :sailed(_)
   expect account.apply(day(5), swap_guest("B1", "Bo")) fails :wrong_guest("G", "Ann")
   expect account == promoted(50, [])
+}
+
+// Checks a move that has the option against canceling, and against the same move without it.
+fn check_move(before: Account, today: Int, request: Move) {
+  var moved = copy before, strict = copy before, canceled = copy before
+  given = moved.apply(day(today), :move(request))
+  now = moved.booking("B")
+  for holding in moved.ledger.holdings(:booking("B")) {
+    if moved.credit_behind(holding) is some(credit) { credit.check_allows(now.guest, now.trip) }
+  }
+
+  without = Event.move(Move { ..request, leave_promotions: false })
+  same: Receipt? = strict.apply(day(today), without) catch reason {
+    expect reason is :sails_too_late(_, _) | :wrong_ladder(_, _)
+    none
+  }
+
+  if same is some(receipt) { expect receipt == given and strict == moved }
+
+  direct = canceled.apply(day(today), cancel("B")).totals()
+  (first, second) = (given.totals(), moved.apply(day(today), cancel("B")).totals())
+  expect first.penalty + second.penalty >= direct.penalty
+  expect first.cash + second.cash <= direct.cash
+  expect first.cash + second.cash + first.credit + second.credit <= direct.cash + direct.credit
+}
+
+// A random history seldom leaves several promotions behind, or one that the penalty needs.
+test "moves that leave promotions behind match the model, and never beat canceling" (seed: u32) {
+  var rng = random.new(seed), today = 0
+  ladders = random_ladders(edit rng)
+  var pair = Pair { real: Account(ladders), plain: Model(ladders) }
+  pair.apply(today, book("B", 50, fare: 1500))
+  for round in 0..5 {
+    if rng.chance(0.6) { pair.apply(today, pay("P{round}", "B", 150)) }
+    for number in 0..2 {
+      pair.apply(today, random_promotion(edit rng, "G{round}-{number}", today))
+    }
+
+    for name in pair.real.credits.keys() { pair.apply(today, redeem(name, "B", 100)) }
+    if rng.chance(0.2) { pair.apply(today, line_cancel("B")) }
+
+    today += rng.below(3) * 20
+    request = Move {
+      booking: "B",
+      sails: day(today + 40 + rng.below(3) * rng.below(200)),
+      fare: rng.choice([100, 250, 450, 1500, 1500]),
+      ladder: if rng.chance(0.5) { "standard" } else { "saver" },
+      leave_promotions: true,
+    }
+
+    check_move(pair.real, today, request)
+    pair.apply(today, :move(request))
+  }
 }

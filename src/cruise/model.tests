@@ -113,10 +113,25 @@ fn Model.payment_refusals(self, on: Date, id: Name, amount: Money, taxes: Money)
   found
 }
 
-fn Model.change_refusals(self, id: Name, changed: Berth) -> List<Refusal> {
+fn Model.change_refusals(self, id: Name, changed: Berth, left: [Name] = []) -> List<Refusal> {
   @lots_in(:booking(id))
     .filter_map(lot => lot.position.via)
+    .filter(origin => not left.has(origin))
     .flat_map(origin => restriction_refusals(@credits[origin], changed))
+}
+
+// Returns the promotional credits whose date or ladder would stop a move, if it's to leave them.
+fn Model.left_behind(self, request: event.Move) -> List<Name> {
+  if not request.leave_promotions { return [] }
+  berth = @berths[request.booking]
+  moved = Berth { ..berth, sails: request.sails, ladder: request.ladder else berth.ladder }
+  @lots_in(:booking(request.booking))
+    .filter(lot => lot.position.kind == :promotional)
+    .filter_map(lot => lot.position.via)
+    .filter(
+      origin => restriction_refusals(@credits[origin], moved)
+        .any(why => why is not :wrong_guest(_, _))
+    )
 }
 
 // Lists every reason to refuse an event, since the rules don't say which of several is given.
@@ -161,7 +176,8 @@ pub fn Model.refusals(self, on: Date, next: Event) -> List<Refusal> {
       found += @booking_refusals(on, request.booking, needs_trip: false)
       berth = @berths.get(request.booking) else return found
       moved = Berth { ..berth, sails: request.sails, ladder: request.ladder else berth.ladder }
-      found += @ladder_refusals(moved.ladder) + @change_refusals(request.booking, moved)
+      found += @ladder_refusals(moved.ladder)
+      found += @change_refusals(request.booking, moved, @left_behind(request))
       if moved.sails < on { found.push(:sailed(moved.sails)) }
     }
     :line_cancel(request) => found += @booking_refusals(on, request.booking, needs_trip: true)
@@ -235,7 +251,7 @@ pub fn Model.apply(edit self, on: Date, next: Event) -> List<Line> {
     :swap_guest(request) => @berths[request.booking].guest = request.guest
     :move(request) => {
       fare: Money = request.fare else @berths[request.booking].fare
-      lines = @settle(on, request.booking, fare, as_credit: false)
+      lines = @settle(on, request.booking, fare, as_credit: false, left: @left_behind(request))
       taxes: Money = request.taxes else @berths[request.booking].taxes
       lines += @return_taxes(request.booking, taxes)
       edit berth = @berths[request.booking]
@@ -267,8 +283,16 @@ pub fn Model.apply(edit self, on: Date, next: Event) -> List<Line> {
 }
 
 // Lays the booking's money end to end. What's before `fare` stays, what's between that and the
-// penalty is charged, and the rest goes back.
-fn Model.settle(edit self, on: Date, id: Name, fare: Money, as_credit: Bool) -> List<Line> {
+// penalty is charged, and the rest goes back. Money from the credits in `left` is laid after all
+// the rest, and none of it stays.
+fn Model.settle(
+  edit self,
+  on: Date,
+  id: Name,
+  fare: Money,
+  as_credit: Bool,
+  left: [Name] = [],
+) -> List<Line> {
   berth = @berths[id]
   if @steps_reached(berth, on).any(step => step.credit_only) { @relabel(id, :refundable, :locked) }
   penalty = @penalty(berth, on)
@@ -282,14 +306,17 @@ fn Model.settle(edit self, on: Date, id: Name, fare: Money, as_credit: Bool) -> 
   })
 
   older_credits = @credits.size
-  var lines = List<Line>(), start: Money = 0
+  behind = queue.filter(lot => lot.position.via is some(origin) and left.has(origin))
+  laid = queue.filter(lot => not behind.has(lot)) + behind
+  var lines = List<Line>()
   for lot in queue {
+    start: Money = laid[..laid.find(lot) else panic("every lot is laid")].sum(each => each.amount)
     end = start + lot.amount
+    stays: Money = if behind.has(lot) { 0 } else { fare }
     kind: Kind = if lot.position.kind == :locked { :non_refundable } else { lot.position.kind }
     mark = if kind == :promotional { penalty } else { penalty_on_paid }
-    charged = min(end, mark) - max(start, fare)
-    returned = end - max(start, max(fare, mark))
-    start = end
+    charged = min(end, mark) - max(start, stays)
+    returned = end - max(start, max(stays, mark))
 
     if charged > 0 {
       holding = Holding { ..lot, amount: charged }

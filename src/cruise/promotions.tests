@@ -2,6 +2,7 @@
 import random
 import time { Date }
 import ./account { Account }
+import ./credit { Restrictions }
 import ./event { Event }
 import ./fixtures { booked, cancel, day, line_cancel, move, pay, promotion, random_event, redeem }
 
@@ -41,21 +42,23 @@ test "promotions make no difference to any payment in a random history" (seed: u
 }
 
 // On day 40 the penalty is 500, which is more than the deposit or the cheaper fares.
-fn try_every_sequel(twins: Twins, events_left: Int) {
+fn try_every_sequel(twins: Twins, events_left: Int, leave_promotions: Bool = false) {
   if events_left == 0 { return }
   choices = [
     pay("P{events_left}", "B1", 400),
     redeem("GIFT", "B1", 300),
-    move("B1", 400, fare: 50),
+    move("B1", 400, fare: 50, leave_promotions: leave_promotions),
     move("B1", 60, fare: 200),
-    move("B1", 400, fare: 1000),
+    move("B1", 400, fare: 1000, leave_promotions: leave_promotions),
     line_cancel("B1"),
     cancel("B1"),
   ]
   for next in choices {
     var branch = copy twins
     branch.apply(day(40), next)
-    if branch.promoted != twins.promoted { try_every_sequel(branch, events_left - 1) }
+    if branch.promoted != twins.promoted {
+      try_every_sequel(branch, events_left - 1, leave_promotions)
+    }
   }
 }
 
@@ -63,4 +66,11 @@ test "promotions make no difference to any payment, whichever six events follow 
   var twins = Twins()
   for next in [pay("DEPOSIT", "B1", 100), promotion("GIFT", 900)] { twins.apply(day(0), next) }
   try_every_sequel(twins, 6)
+}
+
+test "nor does a promotion that's left behind, whichever five events follow a deposit" {
+  var twins = Twins()
+  gift = promotion("GIFT", 900, restrictions: Restrictions { sail_by: day(100) })
+  for next in [pay("DEPOSIT", "B1", 100), gift] { twins.apply(day(0), next) }
+  try_every_sequel(twins, 5, leave_promotions: true)
 }

@@ -228,6 +228,7 @@ test "a quote finds the same days as trying every one" (seed: u32, is_move: Bool
     sails: day(rng.between(40, 240)),
     fare: rng.choice([100, 300, 2000]),
     taxes: if rng.chance(0.5) { rng.choice([0, 60, 400]) } else { none },
+    leave_promotions: rng.chance(0.5),
   }
 
   pair.check_quote(if is_move { :move(moved) } else { :cancel(Cancel { booking: id, as_credit }) })
@@ -297,4 +298,5 @@ test "a quote finds those days on a booking with many kinds of money" (seed: u32
 
   fare = Money.units(rng.between(1, 3) * 10_000)
   pair.check_quote(:move(Move { booking: "B1", sails: day(140), fare }))
+  pair.check_quote(:move(Move { booking: "B1", sails: day(180), fare, leave_promotions: true }))
 }

@@ -56,7 +56,7 @@ test "promotions share a credit just when they end up with the same owner and te
   expect renewed([promotion("G", 100, 10, terms), other]).size == count
 }
 
-fn random_promotion(edit rng: random.Rng, id: Name, today: Int) -> Event {
+pub fn random_promotion(edit rng: random.Rng, id: Name, today: Int) -> Event {
   lists: List<List<Name>?> = [
     none,
     none,
@@ -75,10 +75,10 @@ fn random_promotion(edit rng: random.Rng, id: Name, today: Int) -> Event {
   :promotion(event.Promotion { id, owner, amount: 200, expires, restrictions })
 }
 
-data Pair { real: Account, plain: Model }
+pub data Pair { real: Account, plain: Model }
 
 // Applies an event to both, unless the model refuses it.
-fn Pair.apply(edit self, today: Int, next: Event) {
+pub fn Pair.apply(edit self, today: Int, next: Event) {
   if not @plain.refusals(day(today), next).is_empty() {
     expect @real.apply(day(today), next) fails _
     return
