@@ -31,9 +31,10 @@ data CancelOptions {
 }
 
 data MoveOptions {
-  fare: PositiveAmount?,  // the new fare, if it changes
-  ladder: Name?,          // the new ladder, if it changes
-  taxes: Amount?,         // the new taxes and port fees, if they change
+  fare: PositiveAmount?,   // the new fare, if it changes
+  ladder: Name?,           // the new ladder, if it changes
+  taxes: Amount?,          // the new taxes and port fees, if they change
+  leave_promotions: Bool,  // take off any promotion that doesn't allow the new sailing
 }
 
 Options is cli.Cli { on as "--on DATE", command as "COMMAND" }
@@ -60,7 +61,8 @@ fn report(options: Options) -> List<Text> {
       quoting.lines(load(file, day), day, :cancel(cancel))
     }
     :quote_move(file, booking, sails, change) => {
-      move = Move { booking, sails, fare: change.fare, ladder: change.ladder, taxes: change.taxes }
+      MoveOptions { fare, ladder, taxes, leave_promotions } = change
+      move = Move { booking, sails, fare, ladder, taxes, leave_promotions }
       quoting.lines(load(file, day), day, :move(move))
     }
   }
