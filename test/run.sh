@@ -52,6 +52,12 @@ awk 'BEGIN {
 expect_line 'G2000  *promotional credit FCC-B-2000 ' quote-cancel renewals.json B --on 2020-01-01
 expect_line 'returns 1,999.00 in credit' quote-move renewals.json B 2020-07-01 --fare 1 --on 2020-01-01
 
+# A move leaves 1,500 of those promotions behind, with and without the line's cancellation.
+sed 's/"line_cancel",/"set_taxes", "taxes": 0,/' renewals.json > leaving.json
+leave='B 3521-01-01 --leave-promotions --on 2020-01-01'
+expect_line 'returns 1,500.00 in credit' quote-move leaving.json $leave
+expect_line '^1,500.00 would be due' quote-move renewals.json $leave
+
 # 2,000 payments each have a part for taxes, which are then lowered 1,000 times.
 awk 'BEGIN {
   on = "\"date\": \"2020-01-01\", \"booking\": \"B\", \"event\""
