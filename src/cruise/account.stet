@@ -28,6 +28,10 @@ pub type Account {
   claim every _, each in @ledger.funds {
     every position, _ in each.balances { is_real(position, each.owner, @bookings, @credits) }
   }
+  // A promotion is never on a booking whose sailing or ladder it doesn't allow.
+  claim every _, each in @ledger.funds {
+    every position, _ in each.balances { suits_trip(position, @bookings, @credits) }
+  }
   claim every id, credit in @credits { credit.id == id }
   // A booking never holds more tax money than its taxes, and a canceled one holds none.
   claim every id: Name { @ledger.tax_money(id) <= room_for_taxes(@bookings, id) }
@@ -111,6 +115,12 @@ pub fn Account.apply(edit self, day: Date, event: Event) -> Receipt {
   }
 
   claim if succeeds and event is :move(request) { @has_moved(old self, day, request, result) }
+
+  // What a move charges, and what canceling would then take, is at least what canceling would have.
+  claim if succeeds and event is :move(request) {
+    penalties(result.lines) + @cost(day, request.booking, :everything)
+      >= (old self).cost(day, request.booking, :everything)
+  }
 
   // Money comes back on its credit's terms, and only the line's cancellation gives it more time.
   claim every id: Name {
@@ -215,7 +225,13 @@ fn Account.check_credits_allow(
   trip: Trip,
   leave_promotions: Bool = false,
 ) {
-  for holding in @ledger.holdings(:booking(id)) {
+  claim if succeeds and not leave_promotions { @ledger.held(:booking(id), @barred_from(trip)) == 0 }
+
+  holdings = @ledger.holdings(:booking(id))
+  for at, holding in holdings {
+    invariant leave_promotions
+      or holdings[..at].sum(each => each.held(:booking(id), @barred_from(trip))) == 0
+
     credit = @credit_behind(holding) else continue
     if not (leave_promotions and credit.is_left_behind_by(trip)) {
       credit.check_allows(guest, trip)
@@ -224,6 +240,9 @@ fn Account.check_credits_allow(
 }
 
 fn Account.book(edit self, day: Date, request: Book) {
+  claim every id, was in old @bookings { @bookings.get(id) == was }
+  claim if succeeds { @has_followed_taxes(old self, :book(request)) }
+
   if @bookings.has(request.booking) { fail Refusal.name_taken(request.booking) }
   trip = Trip { sails: request.sails, fare: request.fare, ladder: @ladder(request.ladder) }
   trip.check_not_sailed(day)
@@ -231,6 +250,9 @@ fn Account.book(edit self, day: Date, request: Book) {
 }
 
 fn Account.pay(edit self, day: Date, request: Pay) {
+  claim identical(@bookings, old @bookings)
+  claim if succeeds { @has_followed_taxes(old self, :pay(request)) }
+
   Pay { id, booking, payer, amount, taxes } = request
   if taxes > amount { fail Refusal.taxes_exceed_payment(amount) }
   @check_payable(day, booking, for_fare: amount - taxes, for_taxes: taxes)
@@ -239,6 +261,21 @@ fn Account.pay(edit self, day: Date, request: Pay) {
 }
 
 fn Account.grant(edit self, day: Date, request: Promotion) {
+  claim if succeeds {
+    @ledger.funds.get(request.id) is some(new)
+      and new.is_promotion()
+      and new.amount == request.amount
+      and new.owner == request.owner
+  }
+
+  claim if succeeds {
+    @credits.get(request.id) is some(new)
+      and new.expires == request.expires
+      and new.restrictions == request.restrictions
+  }
+
+  claim identical(@bookings, old @bookings)
+
   Promotion { id, owner, amount, expires, restrictions } = request
   credit = Credit { id, owner, expires, restrictions, is_promotional: true }
   if @credits.has(id) { fail Refusal.name_taken(id) }
@@ -253,6 +290,8 @@ fn Account.grant(edit self, day: Date, request: Promotion) {
 }
 
 fn Account.redeem(edit self, day: Date, request: Redeem) {
+  claim identical(@bookings, old @bookings)
+
   @check_payable(day, request.booking, for_fare: request.amount, for_taxes: 0)
   booking = @booking(request.booking)
   credit = @credit(request.credit)
@@ -279,6 +318,14 @@ fn Account.redeem(edit self, day: Date, request: Redeem) {
 }
 
 fn Account.swap_guest(edit self, day: Date, request: SwapGuest) {
+  claim @has_followed_taxes(old self, :swap_guest(request))
+  claim every id, was in old @bookings {
+    @bookings.get(id) is some(now)
+      and now.trip == was.trip
+      and now.reached(day) == was.reached(day)
+      and now.penalty_on_paid(day) == was.penalty_on_paid(day)
+  }
+
   booking = @booking(request.booking)
   booking.check_active(day)
   @check_credits_allow(request.booking, request.guest, booking.trip)

@@ -28,6 +28,10 @@ pub spec fn Credit.is_good_for(self, ladder: Name) -> Bool {
   @restrictions.ladders?.has(ladder) != false
 }
 
+pub spec fn Credit.allows(self, trip: Trip) -> Bool {
+  trip.sails <= (@restrictions.sail_by else trip.sails) and @is_good_for(trip.ladder.name)
+}
+
 // Says whether the two differ only in name, or in how they list the same ladders.
 pub fn Credit.has_terms_of(self, other: Credit) -> Bool {
   claim if result {
@@ -52,6 +56,8 @@ fn Restrictions.covers_ladders_of(self, other: Restrictions) -> Bool {
 
 // Says whether this is a promotion that doesn't allow the trip's date or ladder.
 pub fn Credit.is_left_behind_by(self, trip: Trip) -> Bool {
+  claim result == (@is_promotional and not @allows(trip))
+
   is_too_late = @restrictions.sail_by is some(last) and trip.sails > last
   @is_promotional and (is_too_late or @restrictions.ladders?.has(trip.ladder.name) == false)
 }
@@ -64,6 +70,8 @@ pub fn Credit.check_allows(self, guest: Name, trip: Trip) {
       and @restrictions.ladders?.has(trip.ladder.name) != false {
     succeeds
   }
+
+  claim if succeeds { @allows(trip) }
 
   if guest != @owner and not @restrictions.transferable { fail Refusal.wrong_guest(@id, @owner) }
   if @restrictions.sail_by is some(last) and trip.sails > last {

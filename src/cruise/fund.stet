@@ -30,10 +30,14 @@ pub fn Position.for_taxes(self) -> Position {
 }
 
 // The money that a claim adds up.
-pub type Counted = everything | paid_only
+pub type Counted = everything | paid_only | promotions_except(credits: List<Name>)
 
 pub spec fn Position.counts(self, place: Place, counted: Counted) -> Bool {
-  @place == place and (counted == :everything or @kind != :promotional)
+  @place == place and match counted {
+    :everything => true
+    :paid_only => @kind != :promotional
+    :promotions_except(ids) => @kind == :promotional and not (@via is some(id) and ids.has(id))
+  }
 }
 
 pub data Movement { day: Date, amount: PositiveAmount, from: Position, to: Position }

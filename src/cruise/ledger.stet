@@ -66,6 +66,17 @@ pub spec fn Ledger.held(self, place: Place, counted: Counted) -> Money {
   @funds.values().sum(each => each.held(place, counted))
 }
 
+pub proof fn nothing_held(books: Ledger, place: Place, counted: Counted) {
+  require books.held(place, counted) == 0
+
+  claim every _, each in books.funds {
+    every position, _ in each.balances { not position.counts(place, counted) }
+  }
+
+  prove every _, each in books.funds { each.held(place, counted) >= 0 }
+  prove every _, each in books.funds { each.held(place, counted) == 0 }
+}
+
 pub spec fn Holding.held(self, place: Place, counted: Counted) -> Money {
   if @position.counts(place, counted) { @amount } else { 0 }
 }

@@ -51,7 +51,7 @@ fn Account.move(edit self, day: Date, request: Move) -> Receipt {
   if request.taxes is some(taxes) {
     refunds = @change_taxes(day, id, taxes)
     prove penalties(refunds) == 0
-    prove @has_settled(old self, day, id, fare)
+    prove @has_settled(old self, day, id, @bookings[id].trip)
     receipt.lines += refunds
   }
 
@@ -59,6 +59,7 @@ fn Account.move(edit self, day: Date, request: Move) -> Receipt {
 }
 
 fn Account.cancel_by_line(edit self, day: Date, request: LineCancel) {
+  claim @has_followed_taxes(old self, :line_cancel(request))
   claim @spares_other_bookings(old self, request.booking)
   claim every place: Place {
     place == :booking(request.booking)
@@ -76,6 +77,8 @@ fn Account.cancel_by_line(edit self, day: Date, request: LineCancel) {
 }
 
 fn Account.cash_out(edit self, day: Date, request: CashOut) -> Receipt {
+  claim identical(@bookings, old @bookings)
+
   _ = @credit(request.credit)
   refundable = @refundable(:credit(request.credit))
   if refundable.is_empty() { fail Refusal.nothing_refundable(request.credit) }
@@ -88,6 +91,9 @@ fn Account.cash_out(edit self, day: Date, request: CashOut) -> Receipt {
 }
 
 fn Account.set_taxes(edit self, day: Date, request: SetTaxes) -> Receipt {
+  claim @differs_only_in_taxes(old self)
+  claim if succeeds { @has_followed_taxes(old self, :set_taxes(request)) }
+
   @booking(request.booking).check_new_taxes(day, request.taxes)
   Receipt { lines: @change_taxes(day, request.booking, request.taxes) }
 }
@@ -136,21 +142,24 @@ fn Account.refund_taxes(edit self, day: Date, id: Name, keep: Amount) -> List<Li
 fn Account.release(edit self, day: Date, id: Name, next: Trip?, as_credit: Bool) -> Receipt {
   proved require @bookings.has(id)
 
-  spec keep = next?.fare else 0
-
-  claim @has_settled(old self, day, id, keep)
+  claim @has_settled(old self, day, id, next)
+  claim if next is some(trip) { @promotions_allow(id, trip) }
   claim every line in result.lines { (old self).honors_terms(day, id, line) }
   claim @spares_other_bookings(old self, id) and identical(@bookings, old @bookings)
-  claim penalties(result.lines) == max((old self).cost(day, id, :everything) - keep, 0)
-  claim paid_penalties(result.lines) == max((old self).cost(day, id, :paid_only) - keep, 0)
+  claim penalties(result.lines) == (old self).charge(day, id, next, :everything)
+  claim paid_penalties(result.lines)
+    == max((old self).cost(day, id, :paid_only) - (next?.fare else 0), 0)
+  claim paid_penalties(result.lines)
+    <= penalties(result.lines)
+    <= max((old @bookings)[id].penalty(day), paid_penalties(result.lines))
 
   booking = @bookings[id]
   if booking.is_credit_only(day) { @lock(day, id) }
 
-  stakes = @ledger.holdings(:booking(id)).map(holding => @stake(holding, next))
-  prove stakes.sum(stake => stake.holding.amount) == (old @ledger).held(:booking(id), :everything)
-  prove stakes.sum(stake => if stake.is_paid() { stake.holding.amount } else { 0 })
-    == (old @ledger).held(:booking(id), :paid_only)
+  stakes = @stakes(id, next)
+  spec barred = (old self).barred_from(next)
+  spec left = (old @ledger).held(:booking(id), barred)
+  prove @barred_from(next) == barred
 
   fare: Amount = next?.fare else 0
   charge = max(booking.penalty(day) - fare, 0)
@@ -159,6 +168,15 @@ fn Account.release(edit self, day: Date, id: Name, next: Trip?, as_credit: Bool)
   // A cancellation bills nothing beyond the booking's money. So a promotion that's left behind has
   // to pay what the rest can't cover, or moving and then canceling would erase that much.
   others = stakes.sum(stake => if stake.is_left_behind { 0 } else { stake.holding.amount })
+  prove others == (old @ledger).held(:booking(id), :everything) - left
+  prove others >= (old @ledger).held(:booking(id), :paid_only) by {
+    sum_le(
+      stakes,
+      stake => if stake.is_paid() { stake.holding.amount.units } else { 0 },
+      stake => if stake.is_left_behind { 0 } else { stake.holding.amount.units },
+    )
+  }
+
   uncovered = max(booking.penalty(day) - others, 0)
   shares = settlement.divide(stakes, fare, charge, paid_charge, uncovered)
   prove leaving(shares, id, :everything)
@@ -167,20 +185,53 @@ fn Account.release(edit self, day: Date, id: Name, next: Trip?, as_credit: Bool)
     == shares.sum(share => if share.stake.is_paid() { share.charged } else { 0 })
       + shares.sum(share => if share.stake.is_paid() { share.returned } else { 0 })
 
-  prove leaving(shares, id, :everything)
-    == max((old @ledger).held(:booking(id), :everything) - keep, 0)
+  prove leaving(shares, id, :everything) == max(others - fare, 0) + left
+  prove leaving(shares, id, barred) == left by {
+    prove every share in shares {
+      share.stake.is_left_behind == share.stake.holding.position.counts(:booking(id), barred)
+    }
+
+    prove leaving(shares, id, barred) == shares.sum(share => if share.stake.is_left_behind {
+      share.charged + share.returned
+    } else {
+      0
+    })
+  }
+
   prove leaving(shares, id, :paid_only)
-    == max((old @ledger).held(:booking(id), :paid_only) - keep, 0)
+    == max((old @ledger).held(:booking(id), :paid_only) - fare, 0)
 
   lines = @receipt_lines(day, id, shares, as_credit)
   @post(day, id, lines)
+  prove if next is some(trip) { @promotions_allow(id, trip) } by {
+    none_barred(self, old self, id, next)
+  }
+
   Receipt { lines }
 }
 
-fn Account.stake(self, holding: Holding, next: Trip?) -> Stake {
-  origin = @credit_behind(holding)
-  is_left_behind = next is some(trip) and origin is some(credit) and credit.is_left_behind_by(trip)
-  Stake { holding, origin, is_left_behind }
+fn Account.stakes(self, id: Name, next: Trip?) -> List<Stake> {
+  spec barred = @barred_from(next)
+
+  claim every stake in result { @is_on(id, stake.holding) and @is_origin_of(stake) }
+  claim every stake in result {
+    stake.is_left_behind == stake.holding.position.counts(:booking(id), barred)
+      and not (stake.is_left_behind and stake.is_paid())
+  }
+
+  claim result.sum(stake => if stake.is_paid() { stake.holding.amount } else { 0 })
+    == @ledger.held(:booking(id), :paid_only)
+  claim result.sum(stake => if stake.is_left_behind { stake.holding.amount } else { 0 })
+    == @ledger.held(:booking(id), barred)
+  claim result.sum(stake => if stake.is_left_behind { 0 } else { stake.holding.amount })
+    == @ledger.held(:booking(id), :everything) - @ledger.held(:booking(id), barred)
+
+  @ledger.holdings(:booking(id)).map(holding => {
+    origin = @credit_behind(holding)
+    is_left_behind =
+      next is some(trip) and origin is some(credit) and credit.is_left_behind_by(trip)
+    Stake { holding, origin, is_left_behind }
+  })
 }
 
 // Says where the money that leaves a booking goes, and issues the credits that it needs. Promotions

@@ -22,6 +22,19 @@ spec fn may_hold(credits: Map<Name, Credit>, id: Name, owner: Name, kind: Kind) 
     and credit.is_promotional == (kind == :promotional)
 }
 
+spec fn suits_trip(
+  position: Position,
+  bookings: Map<Name, Booking>,
+  credits: Map<Name, Credit>,
+) -> Bool {
+  :booking(id) = position.place else return true
+  if position.kind != :promotional { return true }
+  position.via is some(via)
+    and credits.get(via) is some(credit)
+    and bookings.get(id) is some(booking)
+    and credit.allows(booking.trip)
+}
+
 spec fn cancels(event: Event, id: Name) -> Bool {
   match event {
     :cancel(request) => request.booking == id
@@ -51,19 +64,44 @@ spec fn Account.is_on_trip(
 
 // What canceling a booking has to take from its money: the penalty, as far as the money goes.
 spec fn Account.cost(self, day: Date, id: Name, counted: Counted) -> Money {
+  claim result >= 0
+
   booking = @bookings.get(id) else return 0
   from_paid = min(@ledger.held(:booking(id), :paid_only), booking.penalty_on_paid(day))
   if counted == :paid_only { return from_paid }
   max(from_paid, min(@ledger.held(:booking(id), :everything), booking.penalty(day)))
 }
 
-// The booking kept all that fits in `fare`, and was charged the part of its cost that doesn't fit.
-spec fn Account.has_settled(self, earlier: Account, day: Date, id: Name, fare: Amount) -> Bool {
+// Counts the money from promotions that don't allow a trip. With no trip, it counts none.
+spec fn Account.barred_from(self, next: Trip?) -> Counted {
+  :promotions_except(@credits.keys()
+    .filter(id => if next is some(trip) { @credits.get(id)?.allows(trip) == true } else { true }))
+}
+
+// What a booking keeps for its next trip, if it has one: all that may pay for it, and fits its
+// fare.
+spec fn Account.kept(self, id: Name, next: Trip?, counted: Counted) -> Money {
+  trip = next else return 0
+  barred: Money = if counted == :paid_only {
+    0
+  } else {
+    @ledger.held(:booking(id), @barred_from(next))
+  }
+
+  min(@ledger.held(:booking(id), counted) - barred, trip.fare)
+}
+
+// What's charged at once is the part of a booking's cost that what it keeps can't cover.
+spec fn Account.charge(self, day: Date, id: Name, next: Trip?, counted: Counted) -> Money {
+  max(@cost(day, id, counted) - @kept(id, next, counted), 0)
+}
+
+spec fn Account.has_settled(self, earlier: Account, day: Date, id: Name, next: Trip?) -> Bool {
   every counted: Counted {
-    @ledger.held(:booking(id), counted) == min(earlier.ledger.held(:booking(id), counted), fare)
-      and @ledger.held(:penalty(id), counted)
-        == earlier.ledger.held(:penalty(id), counted)
-          + max(earlier.cost(day, id, counted) - fare, 0)
+    counted is :promotions_except(_)
+      or (@ledger.held(:booking(id), counted) == earlier.kept(id, next, counted)
+        and @ledger.held(:penalty(id), counted)
+          == earlier.ledger.held(:penalty(id), counted) + earlier.charge(day, id, next, counted))
   }
 }
 
@@ -75,7 +113,7 @@ spec fn Account.has_canceled(
   id: Name,
   receipt: Receipt,
 ) -> Bool {
-  @has_settled(earlier, day, id, fare: 0)
+  @has_settled(earlier, day, id, next: none)
     and penalties(receipt.lines) == earlier.cost(day, id, :everything)
 }
 
@@ -93,10 +131,12 @@ spec fn Account.has_moved(
   now = @bookings.get(id) else return false
   fare = request.fare else was.trip.fare
   ladder = earlier.ladders.get(request.ladder else was.trip.ladder.name)
-  charged = max(earlier.cost(day, id, :everything) - fare, 0)
+  charged = earlier.charge(day, id, now.trip, :everything)
   from_paid = max(earlier.cost(day, id, :paid_only) - fare, 0)
 
-  @has_settled(earlier, day, id, fare)
+  @has_settled(earlier, day, id, now.trip)
+    and (request.leave_promotions
+      or earlier.ledger.held(:booking(id), earlier.barred_from(now.trip)) == 0)
     and penalties(receipt.lines) == charged
     and now.charged == was.charged + charged
     and now.status == :active
@@ -204,6 +244,25 @@ spec fn leaving(shares: [Share], id: Name, counted: Counted) -> Money {
   } else {
     0
   })
+}
+
+spec fn Account.promotions_allow(self, id: Name, trip: Trip) -> Bool {
+  every _, each in @ledger.funds {
+    every position, _ in each.balances {
+      if position.place == :booking(id) and position.kind == :promotional {
+        position.via is some(via) and @credits.get(via) is some(credit) and credit.allows(trip)
+      }
+    }
+  }
+}
+
+proof fn none_barred(now: Account, earlier: Account, id: Name, next: Trip?) {
+  require now.ledger.held(:booking(id), earlier.barred_from(next)) == 0
+  require every name, credit in earlier.credits { now.credits.get(name) == credit }
+
+  claim if next is some(trip) { now.promotions_allow(id, trip) }
+
+  ledger.nothing_held(now.ledger, :booking(id), earlier.barred_from(next))
 }
 
 spec fn Account.is_on(self, id: Name, holding: Holding) -> Bool {

@@ -50,8 +50,10 @@ pub fn divide(
   uncovered: Amount = 0,
 ) -> List<Share> {
   proved require charge <= paid_charge
+  proved require every stake in stakes { not (stake.is_left_behind and stake.is_paid()) }
 
-  spec held = stakes.sum(stake => stake.holding.amount)
+  spec held = stakes.sum(stake => if stake.is_left_behind { 0 } else { stake.holding.amount })
+  spec left = stakes.sum(stake => if stake.is_left_behind { stake.holding.amount } else { 0 })
   spec paid = stakes.sum(stake => if stake.is_paid() { stake.holding.amount } else { 0 })
   spec from_paid = min(paid_charge, max(paid - keep, 0))
   spec penalty = max(from_paid, min(charge, held - keep))
@@ -61,9 +63,16 @@ pub fn divide(
     share.kept + share.charged + share.returned == share.stake.holding.amount
   }
 
+  claim every share in result { share.charged <= max(paid_charge, uncovered) }
   claim result.sum(share => share.kept) == min(keep, held)
-  claim result.sum(share => share.charged) == penalty
-  claim result.sum(share => share.returned) == max(held - keep - penalty, 0)
+  claim result.sum(share => share.charged) == penalty + min(uncovered, left)
+  claim result.sum(share => share.returned)
+    == max(held - keep - penalty, 0) + max(left - uncovered, 0)
+  claim result.sum(share => if share.stake.is_left_behind {
+    share.charged + share.returned
+  } else {
+    0
+  }) == left
 
   // Promotions make no difference to how much paid money is charged, or comes back.
   claim result.sum(share => if share.stake.is_paid() { share.charged } else { 0 }) == from_paid
@@ -73,15 +82,26 @@ pub fn divide(
   ordered = in_turn(stakes)
   var shares = List<Share>(), to_keep = keep, taken: Amount = 0, to_cover = uncovered
   for at, stake in ordered {
-    spec seen = ordered[..at].sum(each => each.holding.amount)
+    spec seen = ordered[..at].sum(each => if each.is_left_behind { 0 } else { each.holding.amount })
+    spec left_seen =
+      ordered[..at].sum(each => if each.is_left_behind { each.holding.amount } else { 0 })
     spec paid_seen = ordered[..at].sum(each => if each.is_paid() { each.holding.amount } else { 0 })
     spec paid_taken = min(paid_charge, max(paid_seen - keep, 0))
 
     invariant seen >= 0 and to_keep == max(keep - seen, 0)
+    invariant left_seen >= 0 and to_cover == max(uncovered - left_seen, 0)
+    invariant taken <= max(seen - keep, 0)
     invariant taken == max(paid_taken, min(charge, seen - keep))
     invariant shares.sum(share => share.kept) == keep - to_keep
-    invariant shares.sum(share => share.charged) == taken
-    invariant shares.sum(share => share.returned) == max(seen - keep - taken, 0)
+    invariant shares.sum(share => share.charged) == taken + uncovered - to_cover
+    invariant shares.sum(share => share.returned)
+      == seen + left_seen - (keep - to_keep) - taken - (uncovered - to_cover)
+    invariant shares.sum(share => if share.stake.is_left_behind {
+      share.charged + share.returned
+    } else {
+      0
+    }) == left_seen
+
     invariant if at == 0 or ordered[at - 1].is_paid() { paid_seen == seen }
     invariant shares.sum(share => if share.stake.is_paid() { share.charged } else { 0 })
       == paid_taken
