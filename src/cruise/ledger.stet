@@ -73,7 +73,6 @@ pub proof fn nothing_held(books: Ledger, place: Place, counted: Counted) {
     every position, _ in each.balances { not position.counts(place, counted) }
   }
 
-  prove every _, each in books.funds { each.held(place, counted) >= 0 }
   prove every _, each in books.funds { each.held(place, counted) == 0 }
 }
 

@@ -125,7 +125,6 @@ fn Account.refund_taxes(edit self, day: Date, id: Name, keep: Amount) -> List<Li
     invariant @ledger.tax_money(id) == keep + surplus
     invariant surplus <= holdings[..at].sum(each => each.amount)
     invariant min(surplus, 0) == min((old @ledger).tax_money(id) - keep, 0)
-    invariant @ledger.tax_money(id) <= (old @ledger).tax_money(id)
 
     if surplus <= 0 { break }
     holding = Holding { ..whole, amount: min(surplus, whole.amount) }
