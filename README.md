@@ -52,7 +52,7 @@ Events are in date order. Each has a `date`, an `event`, and these fields (`?` m
 | `promotion` | `id`, `owner`, `amount`, `expires`, `restrictions?` | Gives a promotional credit. The restrictions are `transferable?`, `sail_by?` and `ladders?`. |
 | `redeem` | `credit`, `booking`, `amount` | Puts credit toward a booking's fare. |
 | `swap_guest` | `booking`, `guest` | Changes who sails. |
-| `move` | `booking`, `sails`, `fare?`, `ladder?`, `taxes?` | Changes the sailing. The penalty reached so far travels along. |
+| `move` | `booking`, `sails`, `fare?`, `ladder?`, `taxes?`, `leave_promotions?` | Changes the sailing. The penalty reached so far travels along. |
 | `line_cancel` | `booking` | The line cancels. The guest's next `move` or `cancel` has no penalty. |
 | `cancel` | `booking`, `as_credit?` | Charges the penalty and returns the rest. With `as_credit`, fare money that would be cash is taken as refundable credit. |
 | `cash_out` | `credit` | Refunds a credit's refundable money, even after it expires. |
@@ -66,6 +66,29 @@ would have is renewed. It comes back in a new promotional credit, for the same p
 
 The credits that a booking B gives rise to are named `FCC-B-1`, `FCC-B-2` and so on.
 [NOTES.md](NOTES.md) has the finer rules.
+
+## Leaving a promotion behind
+
+A move is refused if a promotion on the booking doesn't allow the new sailing's date or ladder. With
+`"leave_promotions": true`, that promotion comes off instead, and goes back to its credit for another
+trip. It's lost if that credit has expired, unless the line canceled the trip, which renews it as
+above. Other promotions and money go toward the new fare as usual, and any shortfall is due.
+
+Ann's promotion is only good for sailings through 2027-12-31, so
+
+    tmp/main quote-move examples/rebooked.json CARIB 2028-02-05 --leave-promotions --on 2027-01-08
+
+begins:
+
+    Moving CARIB to the 2028-02-05 sailing on 2027-01-08 returns 200.00 in credit.
+      200.00  Ann's COMEBACK  promotional credit COMEBACK (use by 2027-01-31, sail by 2027-12-31, not transferable)
+    A penalty of 750.00 travels with it.
+    200.00 would be due on the new fare.
+    Canceling right after would return 1,700.00 in cash and 350.00 in credit.
+
+The option is no way around a penalty. If the penalty reached is more than the booking's other fare
+money, the promotion pays the difference, and only the rest of it comes back. The quote shows that
+charge, or the day on which it would begin (question 15 in NOTES.md).
 
 ## Taxes and port fees
 
@@ -139,6 +162,10 @@ are defined in promises.stet beside it.
   no difference to how much fare money stays, how much is charged, or what penalty travels. That a
   whole history treats fare money just as it would without taxes is only tested.
 - A booking has the sailing, fare and ladder that it was booked on or last moved to.
+- A promotion is never on a booking whose sailing or ladder its credit doesn't allow.
+- A move keeps all the fare money that fits the new fare, apart from promotions that don't allow the
+  new trip. Only a move with `leave_promotions` has any of those. That a move without any does just the
+  same with the option as without it is only tested.
 - The booking or credit where a cent lies exists, and a credit holds only its owner's money. It never
   holds both promotional and paid money.
 - Money never leaves a refund or a penalty.
@@ -146,9 +173,10 @@ are defined in promises.stet beside it.
   the line's cancellation may unlock what's on that booking. That it does, and that a credit-only step
   locks the money in the first place, is only tested.
 - The guest's cancellation empties the booking and charges exactly its penalty, as far as its fare
-  money goes. A move charges the part of that which the new fare can't hold, and the rest of the
-  penalty travels. No other event charges anything. After a promotion has been charged at a move, paid
-  money has a higher penalty of its own (question 5 in NOTES.md).
+  money goes. A move charges the part of that which the money that stays can't cover, and the rest of
+  the penalty travels. No other event charges anything. After a promotion has been charged at a move,
+  paid money has a higher penalty of its own (question 5 in NOTES.md).
+- Moving and then canceling on the same day is never charged less than just canceling.
 - No event lowers a booking's penalty, counting what's been charged, except that booking's
   cancellation by the guest or the line. Waiting doesn't lower it either.
 - A promotion gets the expiry and restrictions that it was given with. A credit's owner, expiry and

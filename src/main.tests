@@ -708,6 +708,19 @@ fn moved_leaving(on: Str) -> Text {
     + `", "event": "move", "booking": "B", "sails": "2028-03-01", "leave_promotions": true}`
 }
 
+test "the example of leaving a promotion behind in README.md" with scenarios {
+  with_history([], () => {
+    quoted = run_command("quote-move in CARIB 2028-02-05 --leave-promotions --on 2027-01-08")
+    expect quoted.stdout.lines()[..5] == [
+      "Moving CARIB to the 2028-02-05 sailing on 2027-01-08 returns 200.00 in credit.",
+      "  200.00  Ann's COMEBACK  promotional credit COMEBACK (use by 2027-01-31, sail by 2027-12-31, not transferable)",
+      "A penalty of 750.00 travels with it.",
+      "200.00 would be due on the new fare.",
+      "Canceling right after would return 1,700.00 in cash and 350.00 in credit.",
+    ]
+  })
+}
+
 test "a promotion still stops a move that doesn't ask to leave it" with scenarios {
   reason = "credit G is only good for sailings through 2027-12-31"
   moved = moved_leaving("2027-03-01")
