@@ -144,67 +144,85 @@ fare, and `account.taxes_due` what's due on taxes. A move's quote has both in it
 
 ## What's proved, and what's tested
 
-Proved, for every call that returns. The main claims are in src/cruise/account.stet, and their terms
-are defined in promises.stet beside it.
-- A promotion is recorded as promotional, stays so however often it's renewed, and no part of it is
-  ever recorded as refunded.
-- At each move or cancellation, promotions make no difference to how much paid money stays, how much
-  is charged, or how much of the penalty it still owes. That a whole history treats each payment just
-  as it would without promotions is only tested.
-- Each payment is recorded in full on its booking, and keeps its owner. The part for taxes is tax
-  money, and the rest is refundable. Its parts in bookings, credits, refunds and penalties always add
-  up to it, and agree with its trail, which is only ever added to.
-- Every cent of a payment's tax money is on the booking that it was paid for, or is recorded as
-  refunded under that payment. No other money becomes tax money.
-- A booking has the taxes that it was last given. It never holds more tax money than that, and holds
-  none once the guest has canceled. Short of that cancellation, only what's beyond its taxes leaves.
-- `set_taxes` changes no fare money, credit, trip or penalty. At a move or a cancellation, taxes make
-  no difference to how much fare money stays, how much is charged, or what penalty travels. That a
-  whole history treats fare money just as it would without taxes is only tested.
-- A booking has the sailing, fare and ladder that it was booked on or last moved to.
-- A promotion is never on a booking whose sailing or ladder its credit doesn't allow.
-- A move keeps all the fare money that fits the new fare, apart from promotions that don't allow the
-  new trip. Only a move with `leave_promotions` has any of those. That a move without any does just the
-  same with the option as without it is only tested.
-- The booking or credit where a cent lies exists, and a credit holds only its owner's money. It never
-  holds both promotional and paid money.
+These rules are proved for every call that returns, within the limits that follow them. The main claims
+are in src/cruise/account.stet, and their terms are defined in promises.stet beside it.
+
+Every cent
+- Each payment is recorded in full on its booking, and keeps its owner. The part for taxes comes in as
+  tax money, and the rest as refundable money.
+- A payment's parts in bookings, credits, refunds and penalties always add up to it. They agree with
+  its trail, which is only ever added to.
+- Money is never in a booking or credit that doesn't exist. A credit holds only its owner's money, and
+  never both promotional and paid money.
 - Money never leaves a refund or a penalty.
-- Only refundable money and tax money are refunded. Nothing makes money refundable again, except that
-  the line's cancellation may unlock what's on that booking. That it does, and that a credit-only step
-  locks the money in the first place, is only tested.
+- Only refundable money and tax money are refunded. Only the line's cancellation can make money
+  refundable again, and only on that booking.
+- A refused event changes nothing.
+
+Moves and penalties
+- A booking has the sailing, fare and ladder that it was booked on or last moved to.
 - The guest's cancellation empties the booking and charges exactly its penalty, as far as its fare
-  money goes. A move charges the part of that which the money that stays can't cover, and the rest of
-  the penalty travels. No other event charges anything. After a promotion has been charged at a move,
-  paid money has a higher penalty of its own (question 5 in NOTES.md).
+  money goes. Once a promotion has been charged at a move, paid money owes a higher penalty of its own
+  (question 5 in NOTES.md).
+- A move keeps all the fare money that fits the new fare. With `leave_promotions`, that leaves out
+  promotions that don't allow the new trip.
+- A move charges what canceling would have, less the fare money that stays on the booking. The rest of
+  the penalty travels. No other event charges anything.
 - Moving and then canceling on the same day is never charged less than just canceling.
-- No event lowers a booking's penalty, counting what's been charged, except that booking's
-  cancellation by the guest or the line. Waiting doesn't lower it either.
-- A promotion gets the expiry and restrictions that it was given with. A credit's owner, expiry and
-  restrictions never change. That money on a booking remembers the right credit, and stays bound by its
-  terms, is only tested.
-- On the receipt of a move or a cancellation, money from a credit that comes back as credit goes to
-  that same one, unless the line canceled the trip and the credit ends before a new one would. Then its
-  expiry and any sail-by date are each moved up to that day, if they're earlier. Who may use it, and on
-  which ladders, stays the same.
-- On the receipt for a trip that the line canceled, every promotional amount goes to a credit that can
-  be used at least until the day on which a new credit would expire.
-- A credit that hasn't expired allows its owner to sail that day, on any ladder that it's good for.
-- A refused event changes nothing. No claim says which events are refused.
+- A booking's penalty, counting what's been charged, is never lowered by waiting, or by any event but
+  that booking's cancellation by the guest or the line.
+
+Promotions and credits
+- A promotion stays promotional however often it's renewed, and no part of it is ever recorded as
+  refunded.
+- At each move or cancellation, promotions make no difference to how much paid money stays or is
+  charged, or to the penalty that paid money still owes.
+- A promotion is never on a booking whose sailing or ladder its credit doesn't allow.
+- A promotion's credit has the expiry and restrictions that it was given with. No credit's owner, expiry
+  or restrictions ever change.
+- Money from a credit that comes back as credit goes to that same one, unless it's renewed. It's renewed
+  only if the line canceled the trip, and the credit ends before a new one would.
+- A renewal's expiry, and any sail-by date, are moved up to the day on which a new credit would expire,
+  if they're earlier. Who may use it, and on which ladders, stays the same.
+- Promotional money that leaves a trip which the line canceled can be used at least until that day.
+- Until a credit expires, its restrictions let its owner sail, on any ladder that it's good for.
+
+Taxes
+- Every cent of tax money is on the booking that it was paid for, or is recorded as refunded under its
+  payment. No other money becomes tax money.
+- A booking has the taxes that it was last given, and never holds more tax money than that. The guest's
+  cancellation refunds all of it. Otherwise, only what's beyond the taxes is refunded.
+- `set_taxes` changes no fare money, credit, trip or penalty.
+- At each move or cancellation, taxes make no difference to how much fare money stays or is charged, or
+  to the penalty that travels.
+
+The limits: those rules rely on the following, which is only tested.
+- **A cancellation is remembered.** The line's marks the trip as canceled, which is what forgives its
+  penalty and renews its credits. The guest's closes the booking.
+- **A ladder is applied as it was given,** with each step beginning on the right day.
+- **Money on a booking remembers the right credit.** The rules about a credit's terms are proved for the
+  credit that it remembers.
+- **A receipt and its totals agree with the ledger.** Which credit money goes back to, and its renewal,
+  are proved of the receipt. The penalty of a move or a cancellation is proved of both.
+- **The right events are accepted, and the others refused.** No claim says that any event is accepted,
+  or that a credit is refused once it has expired, or for the wrong guest.
 
 Checked at run time: no more money leaves a place than is there.
 
-Only tested, by examples, and by random histories on random ladders. Those are compared with a plain
-model of the whole account (src/cruise/model.tests), which calls none of the library's functions.
-- the day on which each step begins
-- which events are refused, and why, including for a credit's expiry and restrictions
-- whose money is charged or comes back, whether as cash, credit or expired credit
-- that the tax money which was paid last comes back first
+Also only tested:
+- whose money is charged or comes back, and whether as cash, credit or expired credit
+- that `redeem` moves the amount asked for, and `cash_out` all of a credit's refundable money
+- that a credit-only step locks money, and that the line's cancellation unlocks it
+- how long a new credit for directly paid money lasts, and whether it's transferable
 - how new credits are numbered, and which amounts share one
-- that a receipt and its totals agree with the ledger, though the penalty of a move or a cancellation
-  is proved to
-- quotes, which run the real event on a copy. The model is tried on every day, and a day counts as
-  worse there if it leaves any one person with less, charges another of their credits, or leaves
-  the booking owing more
+- that a move which no promotion would have stopped is the same with `leave_promotions` as without
+- that promotions make no difference to any payment over a whole history, nor taxes to fare money
+- that the tax money which was paid last comes back first
+- quotes, which run the real event on a copy, and the days on which they get worse
+
+The tests are examples, and random histories on random ladders. Those are compared with a plain model
+of the whole account (src/cruise/model.tests), which calls none of the library's functions. For quotes,
+the model is tried on every day.
 
 Only tested by examples: reading the JSON, what a quote says would follow a move, and all that the
 command prints.
