@@ -47,3 +47,49 @@ each of those jobs is only tested.
 - `redeem` moves at most 1.00.
 - `cash_out` leaves one amount of its receipt in the credit.
 - A new account drops the steps of its ladders.
+
+## 2027-01-08, a second review, where the first didn't look
+
+One bug found, which only a caller of the library sees. Three more things are left for the owner.
+
+Tried:
+- A separate caller of the library: README.md's example, what an account answers before and after each
+  kind of cancellation, and going on after a refused event or quote.
+- 2,000 random histories with many ties, each run through the built command in six forms that should
+  mean the same: steps and ladders reordered, payments split, redemptions split, extra moves to the same
+  sailing, swaps repeated, and a person renamed. All the money ended up in the same places.
+- Two payers on one booking, deposits that were never topped up, `--as-credit` across a credit's expiry,
+  the largest `days_before` and `credit_months`, and names that imitate a line of the output.
+- Size, on one booking or one fund: 5,000 payers (2 s), 4,800 moves that each issue a credit, and one
+  promotion spread over 5,000 bookings (under 1 s each). 50,000 cancellations take under 2 s.
+
+### Bugs
+1. **The library says that a canceled booking owes its whole fare and taxes again.**
+   - Input: `history.replay` of examples/taxes.json, where MED is paid in full. Apply
+     `:cancel(Cancel { booking: "MED" })` on 2027-03-02, which refunds 2,340 with no penalty. Then ask
+     `account.amount_due("MED")` and `account.taxes_due("MED")`.
+   - Right answer: 0 and 0, or a refusal. README.md says that these give "what's due", and NOTES.md
+     says that a cancellation "bills nothing more". The account itself refuses any payment on MED.
+   - What it did: it answered 2000.00 and 340.00, where both were 0.00 before the cancellation. In
+     examples/rebooked.json as it stands, `amount_due("ALASKA")` is 1800.00, though Ann canceled that
+     and paid its penalty. A caller who adds up what a party owes would bill them for canceled trips.
+     The command doesn't print these figures.
+
+### For the owner to decide
+In each, Ann's booking B has a fare of 2,000 and sails 2027-09-01, on a ladder from
+examples/rebooked.json. These are numbered on from the first review's.
+
+4. **Of two payers, the one who paid last can bear the whole penalty.** README.md and question 7 say
+   that "the money that was there first bears it". Ben pays 1,000 toward B, on "standard", on 2027-01-08.
+   On 2027-02-01, Ann adds 1,000 from a refundable credit of her own.
+   `quote-cancel B --on 2027-07-03` charges Ann all 1,000, and gives Ben 1,000 in cash. That follows the
+   order under "Other rules" in NOTES.md, so the two passages disagree. It also goes beyond question 6:
+   if B is Ben's, he can swap Ann in that day, add her non-refundable, non-transferable credit and cancel.
+   He gets 1,000 in cash, where he'd have had nothing.
+5. **The library calls money refundable when the ladder has already made it credit-only.** B is on
+   "saver", and is paid in full. `account.refundable(:booking("B"))` lists all 2,000, and its balance in
+   `account.ledger.funds` has the kind `:refundable`. Canceling returns no cash. The statement and quotes
+   get this right, but README.md sends callers to those balances without a warning.
+6. **An unpaid fare drops out of the statement after the sailing day.** B has taxes of 300, and Ann has
+   paid only 300, toward the fare. On 2027-09-02 the statement says "sailed", and that 300 of taxes is
+   due. It no longer mentions the 1,700 of fare that was never paid. Question 14 covers only taxes.
