@@ -1,14 +1,7 @@
 # Notes
 
 ## Open questions
-The owner has decided questions 1 to 14, which are at the end. This one was decided without the owner.
-
-15. **Does a promotion that's left behind come back whole if the penalty needs it?** No, though the
-    ticket makes no exception. It pays the part of the penalty that the booking's other fare money
-    can't cover, and the rest comes back. Say a fare of 2,000 is paid with 100 and a promotion of 1,900,
-    and the penalty is 1,000. If all 1,900 came back, moving and then canceling would cost 100 and not
-    1,000, which breaks rule 2. So the move charges 900, and the quote shows it. As with a cheaper
-    fare, that's lost even if she sails, and question 5 applies. The other way is to refuse such a move.
+None. The owner has decided questions 1 to 15, which are at the end.
 
 ## Rules that must always hold
 1. Promotional credit never turns into cash, however often it's renewed. Over a whole history, it
@@ -98,7 +91,8 @@ The owner has decided questions 1 to 14, which are at the end. This one was deci
 6. **A non-refundable credit may pay a penalty in place of cash,** even if it's added just before
    canceling. It's the guest's own paid money, and she never gets more cash than she had as refundable
    money.
-7. **Two payers don't share a penalty.** The money that was there first bears it.
+7. **Two payers don't share a penalty.** Their money bears it in the order under "Other rules", whoever
+   owns it. So credit that's added later can bear it, and spare another payer's cash.
 8. **A refundable credit keeps its expiry on a credit-only fare,** so canceling after that date loses
    all of it. The quote gives the day.
 9. **A promotion gets more time when the line cancels,** as the rules above say.
@@ -113,3 +107,9 @@ The owner has decided questions 1 to 14, which are at the end. This one was deci
     renewed or charged, or names a credit whose number a renewal has taken.
 14. **Taxes that are still due can't be paid after the sailing day,** since `set_taxes` is the one
     change allowed then. The statement goes on showing them as due.
+15. **A promotion that's left behind doesn't come back whole if the penalty needs it.** It pays the part
+    of the penalty that the booking's other fare money can't cover, and the rest comes back. Say a fare
+    of 2,000 is paid with 100 and a promotion of 1,900, and the penalty is 1,000. If all 1,900 came
+    back, moving and then canceling would cost 100 and not 1,000, which breaks rule 2. So the move
+    charges 900, and the quote shows it. As with a cheaper fare, that's lost even if she sails, and
+    question 5 applies.

@@ -58,8 +58,10 @@ Events are in date order. Each has a `date`, an `event`, and these fields (`?` m
 | `cash_out` | `credit` | Refunds a credit's refundable money, even after it expires. |
 | `set_taxes` | `booking`, `taxes` | Changes a booking's taxes. After the sailing day, it can't raise them. |
 
-Two people who share a cabin should have a booking each. On one booking they don't share a penalty:
-the money that was there first bears it.
+Two people who share a cabin should have a booking each. On one booking they don't share a penalty.
+Whoever owns it, non-refundable money bears it first, then refundable money, then promotions, and within
+each the earliest "use by" day goes first, and then the earliest payment. So credit that's added later
+can bear the penalty, and spare another payer's cash.
 
 When money leaves a trip that the line canceled, a promotion with less time left than a new credit
 would have is renewed. It comes back in a new promotional credit, for the same people and ladders.

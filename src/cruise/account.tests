@@ -90,6 +90,19 @@ test "a promotion can't be cashed out, or pay a penalty in place of cash" {
   expect account.apply(day(40), cash_out("GIFT")) fails :nothing_refundable("GIFT")
 }
 
+test "credit that's added later bears a penalty, and spares another payer's cash" {
+  var account = booked([
+    pay("P1", "B1", 500, payer: "Bo"),
+    book("A", 300),
+    pay("P2", "A", 500),
+    cancel("A", as_credit: true),
+  ])
+  _ = account.apply(day(20), redeem("FCC-A-1", "B1", 500))
+  lines = account.apply(day(40), cancel("B1")).lines
+  expect lines.map(line => (line.holding.owner, line.holding.amount, line.outcome))
+    == [("Ann", 500, :penalty), ("Bo", 500, :cash)]
+}
+
 test "each payer gets one credit, whoever the guest is by then" {
   var account = booked([
     pay("P1", "B1", 100),
