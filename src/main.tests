@@ -1,5 +1,6 @@
 // These tests run the real main on a simulated machine.
 import server/scenarios { CommandResult, run_command, write_file }
+import ./cruise/quote { Quote }
 
 const example: Str = embed "../examples/rebooked.json"
 const taxes_example: Str = embed "../examples/taxes.json"
@@ -896,6 +897,41 @@ test "a quote warns when the penalty needs a promotion that's left behind" with 
       "For paid money the penalty is 2,000.00, since what promotions covered doesn't count.",
     ]
   })
+}
+
+fn date(text: Str) -> Date { Date.parse(text) else panic("a test's dates are valid") }
+
+// Asks the library about a history that has these events.
+fn replayed(events: [Str]) -> Account { history.replay(history_of(events)) }
+
+// Returns what the library says is due on a booking's fare, and on its taxes.
+fn due(account: Account, id: Name) -> (Amount, Amount) {
+  (account.amount_due(id), account.taxes_due(id))
+}
+
+test "nothing is due once the guest has canceled" {
+  var account = history.replay(taxes_example)
+  _ = account.apply(date("2027-03-02"), :cancel(Cancel { booking: "MED" }))
+  expect due(account, "MED") == (0, 0)
+  expect due(history.replay(example), "ALASKA") == (0, 0)
+}
+
+const deposit =
+  `{"date": "2027-01-08", "event": "pay", "id": "P", "booking": "B", "payer": "Ann", "amount": 300}`
+
+const line_cancels_early = `{"date": "2027-03-02", "event": "line_cancel", "booking": "B"}`
+
+test "nothing is due on a trip that the line canceled, until it's moved" {
+  expect due(replayed([taxed_booking, deposit]), "B") == (1700, 300)
+
+  var account = replayed([taxed_booking, deposit, line_cancels_early])
+  expect due(account, "B") == (0, 0)
+
+  (on, moved) = (date("2027-03-03"), Move { booking: "B", sails: date("2027-10-01") })
+  after = Quote(account, on, :move(moved)).aftermath else panic("it's a move")
+  expect (after.due, after.taxes_due) == (1700, 300)
+  _ = account.apply(on, :move(moved))
+  expect due(account, "B") == (1700, 300)
 }
 
 test "a name can't send control codes to the terminal" with scenarios {
