@@ -182,11 +182,17 @@ pub fn Account.credit(self, id: Name) -> read Credit {
 
 // Returns the part of a booking's fare that isn't paid.
 pub fn Account.amount_due(self, id: Name) -> Amount {
+  claim succeeds == @bookings.has(id)
+  claim if succeeds { @is_due(id, result, @bookings[id].trip.fare, :booking(id)) }
+
   @booking(id).trip.fare - @ledger.balance(:booking(id))
 }
 
 // Returns the part of a booking's taxes that isn't paid.
 pub fn Account.taxes_due(self, id: Name) -> Amount {
+  claim succeeds == @bookings.has(id)
+  claim if succeeds { @is_due(id, result, @bookings[id].taxes, :taxes(id)) }
+
   @booking(id).taxes - @ledger.balance(:taxes(id))
 }
 

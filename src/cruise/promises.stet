@@ -62,6 +62,13 @@ spec fn Account.is_on_trip(
   trip.sails == sails and trip.fare == fare and ladder == trip.ladder
 }
 
+// Nothing is due once the guest or the line has canceled. Otherwise, what's due and what's been
+// paid into a place make up its price.
+spec fn Account.is_due(self, id: Name, due: Amount, price: Amount, place: Place) -> Bool {
+  booking = @bookings.get(id) else return false
+  if booking.status == :active { due + @ledger.held(place, :everything) == price } else { due == 0 }
+}
+
 // What canceling a booking has to take from its money: the penalty, as far as the money goes.
 spec fn Account.cost(self, day: Date, id: Name, counted: Counted) -> Money {
   claim result >= 0

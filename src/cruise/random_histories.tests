@@ -4,7 +4,7 @@ import time { Date }
 import ./account { Account }
 import ./event { Event }
 import ./fixtures {
-  booked, cancel, careless_event, day, random_event, random_ladders, saver, standard,
+  booked, cancel, careless_event, day, pay, random_event, random_ladders, saver, standard,
 }
 import ./ladder { Ladder }
 import ./model { Model }
@@ -53,6 +53,23 @@ test "a receipt shows every refund and penalty" (seed: u32) {
     penalties += change.totals.penalty
     expect change.after.ledger.balance(:refund) == cash
     expect change.after.bookings.values().sum(booking => booking.charged) == penalties
+  })
+}
+
+test "nobody is billed for more than the booking would take, or for less" (seed: u32) {
+  for_each_change(seed, change => {
+    for id, booking in change.after.bookings {
+      if booking.status == :active and booking.trip.sails < change.on { continue }
+
+      var billed = copy change.after
+      (fare, taxes) = (billed.amount_due(id), billed.taxes_due(id))
+      if fare + taxes > 0 {
+        _ = billed.apply(change.on, pay("BILL", id, fare + taxes, taxes: taxes))
+      }
+
+      expect billed.apply(change.on, pay("MORE", id, 0.01)) fails _
+      expect billed.apply(change.on, pay("MORE", id, 0.01, taxes: 0.01)) fails _
+    }
   })
 }
 
