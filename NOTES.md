@@ -23,6 +23,7 @@ None. The owner has decided questions 1 to 15, which are at the end.
     they'd be without them.
 12. A promotion is never on a booking whose sailing or ladder it doesn't allow.
 13. A move that no promotion would have stopped does just the same with `leave_promotions` as without.
+14. Nothing is due on a canceled booking, or on a trip that the line canceled until it's moved.
 
 ## Other rules
 - A ladder's penalty is rounded down to the cent, and is at most the fare of the sailing that it's

@@ -142,7 +142,8 @@ pub fn cash_back(history_json: Str, today: Date) -> (Amount, Date?) {
 `account.ledger.funds` has each payment and promotion, with its owner, trail and balances. Tax money
 has the kind `:tax`, there and on receipts, whose cash includes it. A booking's fare money is in the
 place `:booking(id)`, and its tax money in `:taxes(id)`. `account.amount_due` gives what's due on the
-fare, and `account.taxes_due` what's due on taxes. A move's quote has both in its `aftermath`.
+fare, and `account.taxes_due` what's due on taxes. Both are 0 once the guest has canceled, and on a trip
+that the line canceled until it's moved. A move's quote has both in its `aftermath`.
 
 ## What's proved, and what's tested
 

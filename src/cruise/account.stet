@@ -180,20 +180,23 @@ pub fn Account.credit(self, id: Name) -> read Credit {
   @credits.get(id) else fail Refusal.unknown_credit(id)
 }
 
-// Returns the part of a booking's fare that isn't paid.
+// Returns the part of a booking's fare that isn't paid, or 0 if the guest or the line has canceled.
 pub fn Account.amount_due(self, id: Name) -> Amount {
   claim succeeds == @bookings.has(id)
   claim if succeeds { @is_due(id, result, @bookings[id].trip.fare, :booking(id)) }
 
-  @booking(id).trip.fare - @ledger.balance(:booking(id))
+  booking = @booking(id)
+  if booking.status == :active { booking.trip.fare - @ledger.balance(:booking(id)) } else { 0 }
 }
 
-// Returns the part of a booking's taxes that isn't paid.
+// Returns the part of a booking's taxes that isn't paid, or 0 if the guest or the line has
+// canceled.
 pub fn Account.taxes_due(self, id: Name) -> Amount {
   claim succeeds == @bookings.has(id)
   claim if succeeds { @is_due(id, result, @bookings[id].taxes, :taxes(id)) }
 
-  @booking(id).taxes - @ledger.balance(:taxes(id))
+  booking = @booking(id)
+  if booking.status == :active { booking.taxes - @ledger.balance(:taxes(id)) } else { 0 }
 }
 
 pub fn Account.refundable(self, place: Place) -> List<Holding> {
