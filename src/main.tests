@@ -934,6 +934,17 @@ test "nothing is due on a trip that the line canceled, until it's moved" {
   expect due(account, "B") == (1700, 300)
 }
 
+const untaxed_booking = `{"date": "2027-01-08", "event": "book", "booking": "B", "guest": "Ann", "sails": "2027-09-01", "fare": 2000, "ladder": "standard"}`
+
+// Ann books B at a fare of 2,000 on this ladder, and pays in full.
+fn paid_in_full(ladder: Str) -> List<Text> {
+  [untaxed_booking.replace("standard", ladder), payment("P", `"amount": 2000`)]
+}
+
+test "the library doesn't call money on a credit-only fare refundable" {
+  expect replayed(paid_in_full("saver")).refundable(:booking("B")) == []
+}
+
 test "a name can't send control codes to the terminal" with scenarios {
   with_history([], () => {
     write_file("in", example.replace("Ann", `A\u001b[2J`))
