@@ -941,8 +941,22 @@ fn paid_in_full(ladder: Str) -> List<Text> {
   [untaxed_booking.replace("standard", ladder), payment("P", `"amount": 2000`)]
 }
 
-test "the library doesn't call money on a credit-only fare refundable" {
-  expect replayed(paid_in_full("saver")).refundable(:booking("B")) == []
+fn refundable_on(account: Account, on: Str) -> Amount {
+  account.refundable(date(on), :booking("B")).sum(holding => holding.amount)
+}
+
+test "the library doesn't call money on a credit-only fare refundable, unless the line cancels" {
+  expect refundable_on(replayed(paid_in_full("saver")), "2027-01-08") == 0
+
+  account = replayed(paid_in_full("saver") + [line_cancels_early])
+  expect refundable_on(account, "2027-03-02") == 2000
+  expect refundable_on(account, "2027-03-01") fails :out_of_order(_)
+}
+
+test "the library calls money refundable until its ladder turns credit-only" {
+  account = replayed(paid_in_full("standard"))
+  expect refundable_on(account, "2027-08-01") == 2000
+  expect refundable_on(account, each("2027-08-02", "2027-09-02")) == 0
 }
 
 test "a name can't send control codes to the terminal" with scenarios {

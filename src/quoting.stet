@@ -44,7 +44,7 @@ pub fn lines(account: Account, day: Date, request: Request) -> List<Text> {
   }
 
   out.push("")
-  out + outlook(quoted) + cash_in_credits(account)
+  out + outlook(quoted) + cash_in_credits(account, day)
 }
 
 fn summary(totals: Totals) -> Text {
@@ -105,10 +105,10 @@ fn figures(offer: Offer, is_move: Bool) -> List<Text> {
 }
 
 // A guest who wants cash may have some that isn't on the booking at all.
-fn cash_in_credits(account: Account) -> List<Text> {
+fn cash_in_credits(account: Account, day: Date) -> List<Text> {
   var out = List<Text>()
   for id, credit in account.credits {
-    cash = ledger.total_of(account.refundable(:credit(id)))
+    cash = ledger.total_of(account.refundable(day, :credit(id)))
     if cash > 0 {
       out.push(
         "Apart from this, {credit.owner} can cash out {money.format(cash)} from credit {id} at any time."

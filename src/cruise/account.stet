@@ -199,7 +199,19 @@ pub fn Account.taxes_due(self, id: Name) -> Amount {
   if booking.status == :active { booking.taxes - @ledger.balance(:taxes(id)) } else { 0 }
 }
 
-pub fn Account.refundable(self, place: Place) -> List<Holding> {
+// Lists the fare money in a place that's still refundable on a day, before any penalty.
+pub fn Account.refundable(self, day: Date, place: Place) -> List<Holding> {
+  claim fails == (@last_day is some(last) and day < last)
+  claim if succeeds {
+    result == if @can_refund_from(day, place) { @recorded_as_refundable(place) } else { [] }
+  }
+
+  @check_not_past(day)
+  @recorded_as_refundable(place)
+}
+
+// The ledger only locks money at an event, so a ladder may have overtaken this.
+fn Account.recorded_as_refundable(self, place: Place) -> List<Holding> {
   claim every holding in result {
     @ledger.has(holding)
       and holding.position.place == place

@@ -80,7 +80,7 @@ fn Account.cash_out(edit self, day: Date, request: CashOut) -> Receipt {
   claim identical(@bookings, old @bookings)
 
   _ = @credit(request.credit)
-  refundable = @refundable(:credit(request.credit))
+  refundable = @recorded_as_refundable(:credit(request.credit))
   if refundable.is_empty() { fail Refusal.nothing_refundable(request.credit) }
 
   for holding in refundable {
@@ -363,7 +363,7 @@ fn Account.lock(edit self, day: Date, id: Name) {
     }
   }
 
-  for holding in @refundable(:booking(id)) {
+  for holding in @recorded_as_refundable(:booking(id)) {
     @ledger.transfer(day, holding, Position { ..holding.position, kind: :locked })
   }
 }

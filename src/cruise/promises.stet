@@ -69,6 +69,16 @@ spec fn Account.is_due(self, id: Name, due: Amount, price: Amount, place: Place)
   if booking.status == :active { due + @ledger.held(place, :everything) == price } else { due == 0 }
 }
 
+// Cash can come from a credit at any time, and from a booking until it sails or its ladder turns
+// credit-only. Neither happens to a trip that was canceled.
+spec fn Account.can_refund_from(self, day: Date, place: Place) -> Bool {
+  :booking(id) = place else return place is :credit(_)
+  booking = @bookings.get(id) else return false
+  days_left = time.days_between(day, booking.trip.sails)
+  booking.status != :active
+    or (day <= booking.trip.sails and not booking.trip.ladder.is_credit_only(days_left))
+}
+
 // What canceling a booking has to take from its money: the penalty, as far as the money goes.
 spec fn Account.cost(self, day: Date, id: Name, counted: Counted) -> Money {
   claim result >= 0

@@ -9,7 +9,7 @@ import ./fixtures {
 import ./ladder { Ladder }
 import ./model { Model }
 import ./money { Money }
-import ./receipt { Totals }
+import ./receipt { Receipt, Totals }
 
 data Change { on: Date, event: Event, totals: Totals, before: Account, after: Account }
 
@@ -69,6 +69,19 @@ test "nobody is billed for more than the booking would take, or for less" (seed:
 
       expect billed.apply(change.on, pay("MORE", id, 0.01)) fails _
       expect billed.apply(change.on, pay("MORE", id, 0.01, taxes: 0.01)) fails _
+    }
+  })
+}
+
+test "canceling returns in cash the money that's called refundable, or charges it" (seed: u32) {
+  for_each_change(seed, change => {
+    for id, _ in change.after.bookings {
+      var canceled = copy change.after
+      promised = canceled.refundable(change.on, :booking(id)).sum(holding => holding.amount)
+      given = canceled.apply(change.on, cancel(id)) catch _ { Receipt {} }
+      honored = given.lines.filter(line => line.holding.position.kind == :refundable)
+      expect honored.all(line => line.outcome is :cash | :penalty)
+      expect honored.sum(line => line.holding.amount) == promised
     }
   })
 }
