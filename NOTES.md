@@ -24,6 +24,7 @@ None. The owner has decided questions 1 to 15, which are at the end.
 12. A promotion is never on a booking whose sailing or ladder it doesn't allow.
 13. A move that no promotion would have stopped does just the same with `leave_promotions` as without.
 14. Nothing is due on a canceled booking, or on a trip that the line canceled until it's moved.
+15. The library and the statement agree on what's due and what's refundable.
 
 ## Other rules
 - A ladder's penalty is rounded down to the cent, and is at most the fare of the sailing that it's
@@ -75,7 +76,10 @@ None. The owner has decided questions 1 to 15, which are at the end.
 - Names are compared exactly, so Ann and ann are two people. No two payments or promotions share an id.
 - A day is worse for a quote if the penalty is higher, or if any one person's money, taken credit by
   credit, comes back less in cash, less refundable or less usable, or is charged more.
-- A statement, trace or quote for a day before the history's last event is refused.
+- A statement, trace or quote for a day before the history's last event is refused, and so is asking
+  what's refundable on such a day.
+- Only money on a booking or in a credit is called refundable, and not what's been refunded or charged.
+  A booking or credit that doesn't exist has none.
 
 ### Decided by the owner
 1. **Paid money pays a penalty first,** and promotional credit only when that runs out. The other

@@ -145,6 +145,11 @@ place `:booking(id)`, and its tax money in `:taxes(id)`. `account.amount_due` gi
 fare, and `account.taxes_due` what's due on taxes. Both are 0 once the guest has canceled, and on a trip
 that the line canceled until it's moved. A move's quote has both in its `aftermath`.
 
+**A balance's kind is as it was last recorded, and a ladder can have overtaken it.** Money that's recorded
+as `:refundable` may be on a fare that has turned credit-only, or has sailed. So ask
+`account.refundable(day, place)`, which lists just the fare money that the statement marks as refundable
+that day. That's before any penalty, so ask for a quote to learn what canceling would return.
+
 ## What's proved, and what's tested
 
 These rules are proved for every call that returns, within the limits that follow them. The main claims

@@ -58,7 +58,7 @@ fn section(account: Account, place: Place, title: Str) -> List<Text> {
 
 fn booking_lines(account: Account, id: Name, booking: Booking, day: Date) -> List<Text> {
   trip = booking.trip
-  has_sailed = booking.status == :active and trip.sails < day
+  has_sailed = booking.has_sailed(day)
   has_taxes = booking.taxes > 0
   state: Text = match booking.status {
     :active if has_sailed => "sailed {trip.sails}"

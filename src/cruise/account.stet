@@ -207,7 +207,14 @@ pub fn Account.refundable(self, day: Date, place: Place) -> List<Holding> {
   }
 
   @check_not_past(day)
-  @recorded_as_refundable(place)
+  can_refund = match place {
+    :booking(id) => @bookings.get(id) is some(booking)
+      and not (booking.has_sailed(day) or booking.is_credit_only(day))
+    :credit(_) => true
+    :taxes(_) | :refund | :penalty(_) => false
+  }
+
+  if can_refund { @recorded_as_refundable(place) } else { [] }
 }
 
 // The ledger only locks money at an event, so a ladder may have overtaken this.

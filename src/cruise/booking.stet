@@ -65,6 +65,8 @@ pub spec fn Booking.differs_only_in_taxes(self, other: Booking) -> Bool {
   self == Booking { ..other, taxes: @taxes }
 }
 
+pub fn Booking.has_sailed(self, day: Date) -> Bool { @status == :active and @trip.sails < day }
+
 pub fn Booking.is_credit_only(self, day: Date) -> Bool {
   @status == :active and @trip.ladder.is_credit_only(time.days_between(day, @trip.sails))
 }
