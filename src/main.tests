@@ -959,6 +959,41 @@ test "the library calls money refundable until its ladder turns credit-only" {
   expect refundable_on(account, each("2027-08-02", "2027-09-02")) == 0
 }
 
+test "a quote to move says when canceling would get worse after it" with scenarios {
+  with_events(paid_in_full("standard"), () => {
+    expect run_command("quote-move in B 2027-04-15 --on 2027-01-08").stdout.lines() == [
+      "Moving B to the 2027-04-15 sailing on 2027-01-08 returns nothing.",
+      "Canceling right after would return 2,000.00 in cash.",
+      "After this move, canceling gets worse from 2027-01-15.",
+      "",
+      "Waiting doesn't make the move itself worse.",
+      "The last day to do it is 2027-04-15.",
+    ]
+  })
+}
+
+test "a step that asks no more than the penalty that travels isn't a worse day" with scenarios {
+  moving = "quote-move in B 2028-03-01"
+  with_events(paid_in_full("standard"), () => {
+    expect run_command("{moving} --on 2027-01-08").stdout.lines()[2..5] == [
+      "After this move, canceling gets worse from 2027-12-02.",
+      "",
+      "Waiting makes this worse from 2027-06-03:",
+    ]
+    expect run_command("{moving} --on 2027-07-03").stdout.lines()[3..6] == [
+      "After this move, canceling gets worse from 2028-01-31.",
+      "",
+      "Waiting makes this worse from 2027-08-02:",
+    ]
+    expect run_command("{moving} --on 2027-08-18").stdout.lines()[3..] == [
+      "Canceling right after would return nothing.",
+      "",
+      "Waiting doesn't make the move itself worse.",
+      "The last day to do it is 2027-09-01.",
+    ]
+  })
+}
+
 test "a name can't send control codes to the terminal" with scenarios {
   with_history([], () => {
     write_file("in", example.replace("Ann", `A\u001b[2J`))
