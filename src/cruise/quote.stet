@@ -20,7 +20,12 @@ pub data Offer {
 }
 
 // Where the booking would stand after a move. `due` is for the fare alone.
-pub data Aftermath { due: Amount, taxes_due: Amount = 0, if_canceled: Totals }
+pub data Aftermath {
+  due: Amount,
+  taxes_due: Amount = 0,
+  if_canceled: Totals,
+  worse_from: Date? = none,  // The first worse day that a quote to cancel would then name.
+}
 
 pub data Quote {
   today: Offer,

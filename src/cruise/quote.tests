@@ -172,6 +172,54 @@ fn Pair.apply(edit self, number: Int, next: Event) {
   _ = @plain.apply(day(number), next)
 }
 
+// Tries a request on every day after its first trial. Returns each trial that's worse than the day
+// before, and the last day on which the request is allowed.
+fn try_each_day(plain: Model, first: Trial, id: Name, tried: Event) -> (List<Trial>, Date?) {
+  var worse = List<Trial>(), previous = first
+  for number in 41..420 {  // By then, every trip has sailed and every credit has expired.
+    trial = try_on(plain, day(number), id, tried) else return (worse, previous.day)
+    if waiting_hurts(previous, trial) { worse.push(trial) }
+    previous = trial
+  }
+
+  (worse, none)
+}
+
+// Lists a quote's figures, so that for each of them less is worse. Cash may take credit's place.
+fn figures(quote: Quote) -> List<Money> {
+  Offer { receipt, carried, covered, locked, .. } = quote.today
+  var found: List<Money> = [-carried, -(carried + covered), -locked]
+  var sums: List<Totals> = [receipt.totals()]
+  if quote.aftermath is some(after) {
+    found += [-after.due, -after.taxes_due]
+    sums.push(after.if_canceled)
+  }
+
+  for Totals { cash, credit, expired, penalty } in sums {
+    found += [cash, cash + credit, -expired, -penalty]
+  }
+
+  found
+}
+
+// Asks for a quote again on every day, until the first that it names as worse.
+fn check_lasts(held: Account, request: Request, quote: Quote) {
+  promised = figures(quote)
+  named: List<Date?> = [quote.worse.first()?.day, quote.aftermath?.worse_from]
+  for number in 41..420 {
+    if named.has(day(number)) or quote.last_day == day(number - 1) { return }
+    for at, figure in figures(Quote(held, day(number), request)) { expect figure >= promised[at] }
+  }
+}
+
+// Checks what a quote says would follow a move, against making that move in the model.
+fn check_aftermath(moved: Model, id: Name, after: Aftermath) {
+  first = try_on(moved, day(40), id, cancel(id)) else panic("a moved booking can be canceled")
+  (worse, _) = try_each_day(moved, first, id, cancel(id))
+  expect after.if_canceled == Receipt { lines: first.lines }.totals()
+  expect after.worse_from == worse.first()?.day
+}
+
 // Checks a quote on day 40 against trying the request in the model on every day from then on.
 fn Pair.check_quote(self, request: Request) {
   (id, tried) = match request {
@@ -184,17 +232,8 @@ fn Pair.check_quote(self, request: Request) {
     return
   }
 
-  var expected: List<Trial> = [first], previous = first, last_day: Date? = none
-  for number in 41..420 {  // By then, every trip has sailed and every credit has expired.
-    trial = try_on(@plain, day(number), id, tried) else {
-      last_day = previous.day
-      break
-    }
-
-    if waiting_hurts(previous, trial) { expected.push(trial) }
-    previous = trial
-  }
-
+  (worse, last_day) = try_each_day(@plain, first, id, tried)
+  expected = [first] + worse
   quote = Quote(@held, day(40), request)
   offers = [quote.today] + quote.worse
   expect quote.last_day == last_day
@@ -206,6 +245,9 @@ fn Pair.check_quote(self, request: Request) {
       expect offer.carried == berth.owed and offer.covered == berth.owed_by_paid - berth.owed
     }
   }
+
+  check_lasts(@held, request, quote)
+  if quote.aftermath is some(after) { check_aftermath(first.after, id, after) }
 }
 
 test "a quote finds the same days as trying every one" (seed: u32, is_move: Bool, as_credit: Bool) {
@@ -299,4 +341,5 @@ test "a quote finds those days on a booking with many kinds of money" (seed: u32
   fare = Money.units(rng.between(1, 3) * 10_000)
   pair.check_quote(:move(Move { booking: "B1", sails: day(140), fare }))
   pair.check_quote(:move(Move { booking: "B1", sails: day(180), fare, leave_promotions: true }))
+  pair.check_quote(:move(Move { booking: "B1", sails: day(rng.between(40, 140)) }))
 }
