@@ -11,7 +11,8 @@ None. The owner has decided questions 1 to 15, which are at the end.
 3. Every cent paid is traceable to a booking, credit, refund or penalty.
 4. Money keeps its owner, expiry and restrictions, however often it's rebooked. Only the line's
    cancellation gives it more time, and no renewal changes who may use it, or on which ladders.
-5. What the agent is quoted is what the guest gets, and it doesn't get worse before the quoted day.
+5. What the agent is quoted is what the guest gets, and if nothing else happens, no figure in a quote
+   gets worse before a day that the quote names.
 6. An event that's refused changes nothing.
 7. Money never leaves a refund or a penalty.
 8. Promotional money that leaves a trip which the line canceled can be used at least until the new

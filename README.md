@@ -30,6 +30,10 @@ In that history, Ann has rebooked three times and now wants cash. The last comma
       2027-07-31      0.00    0.00     0.00  3,000.00                  0.00
     The last day to do it is 2027-08-14.
 
+A move's quote also says what canceling right after it would return, and the first day on which
+canceling would get worse once that move is made, if there is one. What it says about waiting is only
+about the move itself.
+
 Without `--on`, the day is today. The command never changes the file. It exits with 1 if the history
 or the request is refused, with 2 for a wrong command line, and with 101 if its output can't be written.
 
@@ -87,6 +91,7 @@ begins:
     A penalty of 750.00 travels with it.
     200.00 would be due on the new fare.
     Canceling right after would return 1,700.00 in cash and 350.00 in credit.
+    After this move, canceling gets worse from 2027-03-03.
 
 The option is no way around a penalty. If the penalty reached is more than the booking's other fare
 money, the promotion pays the difference, and only the rest of it comes back. The quote shows that
@@ -143,7 +148,8 @@ pub fn cash_back(history_json: Str, today: Date) -> (Amount, Date?) {
 has the kind `:tax`, there and on receipts, whose cash includes it. A booking's fare money is in the
 place `:booking(id)`, and its tax money in `:taxes(id)`. `account.amount_due` gives what's due on the
 fare, and `account.taxes_due` what's due on taxes. Both are 0 once the guest has canceled, and on a trip
-that the line canceled until it's moved. A move's quote has both in its `aftermath`.
+that the line canceled until it's moved. A move's quote has both in its `aftermath`, along with
+`worse_from`, the first day on which canceling would get worse after that move.
 
 **A balance's kind is as it was last recorded, and a ladder can have overtaken it.** Money that's recorded
 as `:refundable` may be on a fare that has turned credit-only, or has sailed. So ask

@@ -424,7 +424,7 @@ test "a quote to move to lower taxes returns the last paid first" with scenarios
     `{"date": "2027-01-08", "event": "pay", "id": "Q", "booking": "B", "payer": "Ben", "amount": 100, "taxes": 100}`,
   ]
   with_taxes(events, () => {
-    expect run_command("quote-move in B 2028-03-01 --taxes 150 --on 2027-08-02").stdout.lines()[..7]
+    expect run_command("quote-move in B 2028-03-01 --taxes 150 --on 2027-08-02").stdout.lines()[..8]
       == [
         "Moving B to the 2028-03-01 sailing on 2027-08-02 returns 150.00 in cash.",
         "  100.00  Ben's Q  cash (taxes)",
@@ -432,6 +432,7 @@ test "a quote to move to lower taxes returns the last paid first" with scenarios
         "A penalty of 1,500.00 travels with it.",
         "2,000.00 is no longer refundable, and moving won't change that.",
         "Canceling right after would return 150.00 in cash and 500.00 in credit.",
+        "After this move, canceling gets worse from 2028-02-16.",
         "",
       ]
   })
@@ -440,11 +441,12 @@ test "a quote to move to lower taxes returns the last paid first" with scenarios
 test "a quote to move says what's due on taxes, whatever the fare has over" with scenarios {
   moving = "quote-move in B 2028-03-01 --fare 1500 --taxes 400"
   with_taxes([paid_up], () => {
-    expect run_command("{moving} --on 2027-01-08").stdout.lines()[..5] == [
+    expect run_command("{moving} --on 2027-01-08").stdout.lines()[..6] == [
       "Moving B to the 2028-03-01 sailing on 2027-01-08 returns 500.00 in cash.",
       "  500.00  Ann's P  cash",
       "100.00 would be due on taxes.",
       "Canceling right after would return 1,800.00 in cash.",
+      "After this move, canceling gets worse from 2027-12-02.",
       "",
     ]
     expect run_command("{moving} --on 2027-08-18").stdout.lines()[..7] == [
@@ -465,9 +467,10 @@ const swapped_to_ben =
 
 test "after the line cancels, tax money moves along or goes back to its payer" with scenarios {
   with_taxes([paid_up, swapped_to_ben, line_cancels], () => {
-    expect run_command("quote-move in B 2028-03-01 --on 2027-08-20").stdout.lines()[..3] == [
+    expect run_command("quote-move in B 2028-03-01 --on 2027-08-20").stdout.lines()[..4] == [
       "Moving B to the 2028-03-01 sailing on 2027-08-20 returns nothing.",
       "Canceling right after would return 2,300.00 in cash.",
+      "After this move, canceling gets worse from 2027-12-02.",
       "",
     ]
     expect run_command("quote-cancel in B --as-credit --on 2027-08-20").stdout.lines()[..3] == [
@@ -712,12 +715,13 @@ fn moved_leaving(on: Str) -> Text {
 test "the example of leaving a promotion behind in README.md" with scenarios {
   with_history([], () => {
     quoted = run_command("quote-move in CARIB 2028-02-05 --leave-promotions --on 2027-01-08")
-    expect quoted.stdout.lines()[..5] == [
+    expect quoted.stdout.lines()[..6] == [
       "Moving CARIB to the 2028-02-05 sailing on 2027-01-08 returns 200.00 in credit.",
       "  200.00  Ann's COMEBACK  promotional credit COMEBACK (use by 2027-01-31, sail by 2027-12-31, not transferable)",
       "A penalty of 750.00 travels with it.",
       "200.00 would be due on the new fare.",
       "Canceling right after would return 1,700.00 in cash and 350.00 in credit.",
+      "After this move, canceling gets worse from 2027-03-03.",
     ]
   })
 }
@@ -743,11 +747,12 @@ test "a promotion still stops a move that doesn't ask to leave it" with scenario
 test "a quote lists the promotion that's left behind, and what would be due" with scenarios {
   with_taxes([], () => {
     write_taxed(paid_with(promotion_g))
-    expect run_command("{moving_late} --on 2027-03-01").stdout.lines()[..8] == [
+    expect run_command("{moving_late} --on 2027-03-01").stdout.lines()[..9] == [
       "Moving B to the 2028-03-01 sailing on 2027-03-01 returns 50.00 in credit.",
       "  50.00  {g_comes_back}",
       "50.00 would be due on the new fare.",
       "Canceling right after would return 2,250.00 in cash.",
+      "After this move, canceling gets worse from 2027-12-02.",
       "",
       "Waiting makes this worse from 2027-06-03:",
       "  From        Cash  Credit  Expired  Penalty  Penalty that travels  No longer refundable",
@@ -802,9 +807,10 @@ test "the option makes no difference if the promotion allows the new sailing" wi
     write_taxed(paid_with(promotion_g))
     quoted = run_command("{moving} --leave-promotions")
     expect quoted == run_command(moving)
-    expect quoted.stdout.lines()[..3] == [
+    expect quoted.stdout.lines()[..4] == [
       "Moving B to the 2027-12-31 sailing on 2027-03-01 returns nothing.",
       "Canceling right after would return 2,250.00 in cash and 50.00 in credit.",
+      "After this move, canceling gets worse from 2027-10-02.",
       "",
     ]
   })
@@ -836,7 +842,7 @@ test "an expired promotion that's left behind is lost" with scenarios {
       "  50.00  Ann's G  lost, since credit G expired 2027-02-28",
       "50.00 would be due on the new fare.",
     ]
-    expect lines[7].starts_with("  2027-03-01  0.00    0.00    50.00 ")
+    expect lines[8].starts_with("  2027-03-01  0.00    0.00    50.00 ")
     expect run_command("{moving_late} --on 2027-02-28").stdout
       .contains("Waiting makes this worse from 2027-03-01:\n")
 
@@ -856,11 +862,12 @@ test "a cheaper fare keeps what it can of the promotion that allows it" with sce
   ]
   with_taxes([], () => {
     write_taxed(events)
-    expect run_command("{moving_late} --fare 1600 --on 2027-03-01").stdout.lines()[..5] == [
+    expect run_command("{moving_late} --fare 1600 --on 2027-03-01").stdout.lines()[..6] == [
       "Moving B to the 2028-03-01 sailing on 2027-03-01 returns 400.00 in credit.",
       "  300.00  {g_comes_back}",
       "  100.00  Ann's H  promotional credit H (use by 2028-06-30, not transferable)",
       "Canceling right after would return 1,800.00 in cash and 100.00 in credit.",
+      "After this move, canceling gets worse from 2027-12-02.",
       "",
     ]
   })

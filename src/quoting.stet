@@ -41,6 +41,9 @@ pub fn lines(account: Account, day: Date, request: Request) -> List<Text> {
     }
 
     out.push("Canceling right after would return {summary(after.if_canceled)}.")
+    if after.worse_from is some(worse) {
+      out.push("After this move, canceling gets worse from {worse}.")
+    }
   }
 
   out.push("")
@@ -72,9 +75,9 @@ fn receipt_row(line: Line, day: Date) -> List<Text> {
 }
 
 fn outlook(quoted: Quote) -> List<Text> {
+  is_move = quoted.aftermath is not none
   var out = List<Text>()
   if quoted.worse.first() is some(next) {
-    is_move = quoted.aftermath is not none
     var rows: List<List<Text>> = [["From", "Cash", "Credit", "Expired", "Penalty"]]
     if is_move { rows[0].push("Penalty that travels") }
     rows[0].push("No longer refundable")
@@ -87,6 +90,8 @@ fn outlook(quoted: Quote) -> List<Text> {
       out.push("From {offer.day} the totals stay the same, but other money pays the penalty:")
       out += receipt_table(offer)
     }
+  } else if is_move {
+    out.push("Waiting doesn't make the move itself worse.")
   } else {
     out.push("Waiting doesn't make this worse.")
   }

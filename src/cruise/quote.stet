@@ -64,18 +64,31 @@ fn Request.event(self) -> Event {
 // Fails with the Refusal that the request itself would get today.
 pub fn Quote.new(account: Account, day: Date, request: Request) -> Quote {
   today = prospect_on(account, day, request)
-  last_day = deadline(account, request)
+  worse = worse_offers(account, request, today)
+  aftermath = if request is :move(move) { after_moving(account, day, move) } else { none }
+  Quote { today: today.offer, aftermath, worse, last_day: deadline(account, request) }
+}
 
+fn worse_offers(
+  account: Account,
+  request: Request,
+  today: Prospect,
+  first_only: Bool = false,
+) -> List<Offer> {
+  last_day = deadline(account, request)
   var worse = List<Offer>(), previous = today
   for later in turning_points(account, request.booking()) {
-    if later <= day or (last_day is some(last) and later > last) { continue }
+    if later <= today.offer.day or (last_day is some(last) and later > last) { continue }
     prospect = prospect_on(account, later, request)
-    if prospect.is_worse_than(previous) { worse.push(prospect.offer) }
+    if prospect.is_worse_than(previous) {
+      worse.push(prospect.offer)
+      if first_only { break }
+    }
+
     previous = prospect
   }
 
-  aftermath = if request is :move(move) { after_moving(account, day, move) } else { none }
-  Quote { today: today.offer, aftermath, worse, last_day }
+  worse
 }
 
 fn prospect_on(take trial: Account, day: Date, request: Request) -> Prospect {
@@ -98,11 +111,13 @@ fn prospect_on(take trial: Account, day: Date, request: Request) -> Prospect {
 
 fn after_moving(take trial: Account, day: Date, move: Move) -> Aftermath {
   _ = trial.apply(day, :move(move))
-  (due, taxes_due) = (trial.amount_due(move.booking), trial.taxes_due(move.booking))
+  canceling: Request = :cancel(Cancel { booking: move.booking })
+  canceled = prospect_on(trial, day, canceling)
   Aftermath {
-    due,
-    taxes_due,
-    if_canceled: trial.apply(day, :cancel(Cancel { booking: move.booking })).totals(),
+    due: trial.amount_due(move.booking),
+    taxes_due: trial.taxes_due(move.booking),
+    if_canceled: canceled.offer.receipt.totals(),
+    worse_from: worse_offers(trial, canceling, canceled, first_only: true).first()?.day,
   }
 }
 

@@ -35,7 +35,8 @@ test "a quote to move says what travels, until the earlier of the two sailings" 
   )
   expect quote.today
     == Offer { day: day(0), receipt: Receipt {}, carried: 0, covered: 0, locked: 0 }
-  expect quote.aftermath == Aftermath { due: 200, if_canceled: Totals { cash: 700, penalty: 300 } }
+  expect quote.aftermath
+    == Aftermath { due: 200, if_canceled: Totals { cash: 700, penalty: 300 }, worse_from: day(20) }
   expect quote.worse == [
     Offer { day: day(10), receipt: Receipt {}, carried: 250, covered: 0, locked: 0 },
     Offer { day: day(40), receipt: Receipt {}, carried: 500, covered: 0, locked: 0 },

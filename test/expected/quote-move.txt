@@ -3,6 +3,7 @@ Moving CARIB to the 2027-12-04 sailing on 2027-01-08 returns 400.00 in cash and 
   200.00  Ann's COMEBACK  promotional credit COMEBACK (use by 2027-01-31, sail by 2027-12-31, not transferable)
 A penalty of 750.00 travels with it.
 Canceling right after would return 1,300.00 in cash and 350.00 in credit.
+After this move, canceling gets worse from 2027-03-03.
 
 Waiting makes this worse from 2027-02-01:
   From          Cash  Credit  Expired  Penalty  Penalty that travels  No longer refundable
