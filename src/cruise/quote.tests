@@ -251,6 +251,32 @@ fn Pair.check_quote(self, request: Request) {
   if quote.aftermath is some(after) { check_aftermath(first.after, id, after) }
 }
 
+test "a quote names the day on which more of what's kept is no longer refundable" {
+  steps: List<Step> = [Step { days_before: 30, credit_only: true }]
+  var pair = Pair([standard(), saver(), Ladder { ..standard(), name: "late", steps }])
+  for next in [
+    book("B1", 5),
+    move("B1", 140, ladder: "late"),  // A penalty of 1,000 travels.
+    book("A", 300, fare: 1100),
+    pay("P1", "A", 500),
+    pay("P2", "A", 600),
+    cancel("A", as_credit: true),
+    redeem("FCC-A-1", "B1", 500),
+    book("S", 300, ladder: "saver"),
+    redeem("FCC-A-1", "S", 600),
+    cancel("S"),
+    redeem("FCC-A-1", "B1", 500),  // From one credit, P1 is refundable and P2 isn't.
+  ] {
+    pair.apply(0, next)
+  }
+
+  // The move keeps P2 and charges P1, until P1 is locked and they change places.
+  moving: Request = :move(Move { booking: "B1", sails: day(200), fare: 500 })
+  pair.check_quote(moving)
+  expect Quote(pair.held, day(40), moving).worse.map(offer => (offer.day, offer.locked))
+    == [(day(110), 500)]
+}
+
 test "a quote finds the same days as trying every one" (seed: u32, is_move: Bool, as_credit: Bool) {
   var rng = random.new(seed)
   var pair = if each(false, true) {
