@@ -75,8 +75,9 @@ None. The owner has decided questions 1 to 15, which are at the end.
 - A statement gives a booking's taxes unless they're 0, and what's due on them unless the guest or the
   line has canceled. Its totals have a column for taxes once any tax money has been paid.
 - Names are compared exactly, so Ann and ann are two people. No two payments or promotions share an id.
-- A day is worse for a quote if the penalty is higher, or if any one person's money, taken credit by
-  credit, comes back less in cash, less refundable or less usable, or is charged more.
+- A day is worse for a quote if the penalty or the "no longer refundable" figure is higher, or if any
+  one person's money, taken credit by credit, comes back less in cash, less refundable or less usable,
+  or is charged more.
 - A statement, trace or quote for a day before the history's last event is refused, and so is asking
   what's refundable on such a day.
 - Only money on a booking or in a credit is called refundable, and not what's been refunded or charged.

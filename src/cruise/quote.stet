@@ -124,6 +124,7 @@ fn after_moving(take trial: Account, day: Date, move: Move) -> Aftermath {
 // Totals aren't enough, since a credit-only step can change which money pays the same penalty.
 fn Prospect.is_worse_than(self, other: Prospect) -> Bool {
   @offer.whole_penalty() > other.offer.whole_penalty()
+    or @offer.locked > other.offer.locked
     or other.standings.any((purse, had) => (@standings.get(purse) else Standing {}).is_below(had))
 }
 

@@ -147,9 +147,18 @@ fn Trial.charged_like(self, like: Holding) -> Money {
     .sum(lot => lot.amount)
 }
 
-// Waiting hurts if it leaves any one person with less of anything, or the booking owing more.
-// Credits have different terms, so it also hurts to be charged from one in place of another.
+// Returns the locked money that stays on the booking, or comes back as credit.
+fn Trial.locked(self) -> Money {
+  credited = @lines.filter(line => line.outcome is :credit(_)).map(line => line.holding)
+  (@after.lots + credited).filter(lot => lot.position.kind == :locked).sum(lot => lot.amount)
+}
+
+// Waiting hurts if it leaves any one person with less of anything, more money locked, or the
+// booking owing more. Credits have different terms, so it also hurts to be charged from one in
+// place of another.
 fn waiting_hurts(earlier: Trial, later: Trial) -> Bool {
+  if later.locked() > earlier.locked() { return true }
+
   for person in ["Ann", "Bo"] {
     (had, has) = (earlier.standing(person), later.standing(person))
     if any at in 0..4 { has[at] < had[at] } { return true }
