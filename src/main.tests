@@ -1001,6 +1001,69 @@ test "a step that asks no more than the penalty that travels isn't a worse day" 
   })
 }
 
+const moving_on = "quote-move in B 2028-10-01 --on 2028-02-21"
+const line_cancels_late = `{"date": "2028-02-20", "event": "line_cancel", "booking": "B"}`
+
+// B sails on 2028-03-01, and holds 1,000 from a non-refundable credit that expires on 2028-01-08.
+fn rebooked_from_saver() -> List<Text> {
+  [
+    `{"date": "2027-01-08", "event": "book", "booking": "A", "guest": "Ann", "sails": "2027-09-01", "fare": 1100, "ladder": "saver"}`,
+    `{"date": "2027-01-08", "event": "pay", "id": "PA", "booking": "A", "payer": "Ann", "amount": 1100}`,
+    `{"date": "2027-01-08", "event": "cancel", "booking": "A"}`,
+    untaxed_booking.replace("2027-09-01", "2028-03-01"),
+    redemption("2027-01-08", "FCC-A-1", "B", 1000),
+  ]
+}
+
+fn not_renewed(amount: Str, credit: Str, use_by: Str) -> Text {
+  "Moving doesn't renew {amount} from credit {credit} (use by {use_by}). Canceling instead would renew it until 2029-02-21."
+}
+
+test "a quote to move says what canceling would renew instead" with scenarios {
+  with_events(rebooked_from_saver() + [line_cancels_late], () => {
+    expect run_command(moving_on).stdout.lines() == [
+      "Moving B to the 2028-10-01 sailing on 2028-02-21 returns nothing.",
+      "1,000.00 would be due on the new fare.",
+      not_renewed("1,000.00", "FCC-A-1", "2028-01-08"),
+      "Canceling right after would return nothing.",
+      "After this move, canceling gets worse from 2028-07-03.",
+      "",
+      "Waiting doesn't make the move itself worse.",
+      "The last day to do it is 2028-10-01.",
+    ]
+    expect run_command("{moving_on} --fare 600").stdout.lines()[..4] == [
+      "Moving B to the 2028-10-01 sailing on 2028-02-21 returns 400.00 in credit.",
+      "  400.00  Ann's PA  non-refundable credit FCC-B-1 (use by 2029-02-21, not transferable)",
+      not_renewed("600.00", "FCC-A-1", "2028-01-08"),
+      "Canceling right after would return nothing.",
+    ]
+
+    write_file("in", history_of(rebooked_from_saver()))
+    quoted = run_command(moving_on)
+    expect quoted.exit_code == 0 and not quoted.stdout.contains("renew")
+  })
+}
+
+test "a quote to move has a line for each credit that would be renewed, and no other"
+    with scenarios {
+  more: List<Text> = [
+    `{"date": "2027-01-08", "event": "promotion", "id": "G", "owner": "Ann", "amount": 200, "expires": "2028-06-30"}`,
+    `{"date": "2027-01-08", "event": "promotion", "id": "H", "owner": "Ann", "amount": 100, "expires": "2029-02-21"}`,
+    redemption("2027-01-08", "G", "B", 200),
+    redemption("2027-01-08", "H", "B", 100),
+    payment("P", `"amount": 700`),
+    line_cancels_late,
+  ]
+  with_events(rebooked_from_saver() + more, () => {
+    expect run_command(moving_on).stdout.lines()[1..5] == [
+      not_renewed("1,000.00", "FCC-A-1", "2028-01-08"),
+      not_renewed("200.00", "G", "2028-06-30"),
+      "Canceling right after would return 700.00 in cash and 300.00 in credit.",
+      "After this move, canceling gets worse from 2028-07-01.",
+    ]
+  })
+}
+
 test "a name can't send control codes to the terminal" with scenarios {
   with_history([], () => {
     write_file("in", example.replace("Ann", `A\u001b[2J`))
