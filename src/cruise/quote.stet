@@ -19,12 +19,16 @@ pub data Offer {
   locked: Amount,   // What the guest keeps of the money that this booking made non-refundable.
 }
 
+// A credit's money that a move keeps on its old terms, where canceling instead would renew it.
+pub data ForgoneRenewal { credit: Name, amount: Amount, use_by: Date, new_date: Date }
+
 // Where the booking would stand after a move. `due` is for the fare alone.
 pub data Aftermath {
   due: Amount,
   taxes_due: Amount = 0,
   if_canceled: Totals,
   worse_from: Date? = none,  // The first worse day that a quote to cancel would then name.
+  forgone_renewals: List<ForgoneRenewal> = [],  // In order of the credits' names.
 }
 
 pub data Quote {

@@ -100,6 +100,28 @@ test "a trip that the line canceled has no deadline" {
   expect quote.worse.is_empty() and quote.last_day is none
 }
 
+test "a move gives up the renewal of a credit's non-refundable money, on the old trip's ladder" {
+  held = booked([
+    book("A", 300),
+    pay("P1", "A", 300),
+    pay("P2", "A", 500),
+    cancel("A", as_credit: true),
+    book("S", 300, ladder: "saver"),
+    redeem("FCC-A-1", "S", 600),
+    // The credit now holds 200 and 300 that are non-refundable, and 200 that's refundable.
+    cancel("S"),
+    redeem("FCC-A-1", "B1", 700),
+    promotion("EARLY", 100, expires: 900, restrictions: Restrictions { sail_by: day(200) }),
+    redeem("EARLY", "B1", 100),
+    line_cancel("B1"),
+  ])
+  quote = Quote(held, day(10), :move(Move { booking: "B1", sails: day(200), ladder: "saver" }))
+  expect quote.aftermath?.forgone_renewals == [
+    ForgoneRenewal { credit: "EARLY", amount: 100, use_by: day(200), new_date: day(375) },
+    ForgoneRenewal { credit: "FCC-A-1", amount: 500, use_by: day(365), new_date: day(375) },
+  ]
+}
+
 test "what would be refused isn't quoted" {
   expect Quote(booked([]), day(101), canceling) fails :sailed(_)
   expect Quote(booked([]), day(-1), canceling) fails :out_of_order(_)
@@ -230,6 +252,30 @@ fn check_aftermath(moved: Model, id: Name, after: Aftermath) {
   expect after.worse_from == worse.first()?.day
 }
 
+// Compares the money that stays after a move with what canceling instead gives for it.
+fn forgone_in_model(plain: Model, moved: Model, id: Name) -> List<ForgoneRenewal> {
+  instead = try_on(plain, day(40), id, cancel(id)) else panic("what can be moved can be canceled")
+  var found = List<ForgoneRenewal>()
+  for name in plain.credits.keys().sorted() {
+    use_by = model.last_use(plain.credits[name])
+    var amount: Money = 0, new_date = use_by
+    for Line { holding, outcome } in instead.lines {
+      :credit(given) = outcome else continue
+      if holding.position.via != name or model.last_use(given) <= use_by { continue }
+      new_date = model.last_use(given)
+      amount += moved.lots
+        .filter(lot => lot.source == holding.source and lot.position == holding.position)
+        .sum(lot => lot.amount)
+    }
+
+    if amount > 0 {
+      found.push(ForgoneRenewal { credit: name, amount, use_by, new_date })
+    }
+  }
+
+  found
+}
+
 // Checks a quote on day 40 against trying the request in the model on every day from then on.
 fn Pair.check_quote(self, request: Request) {
   (id, tried) = match request {
@@ -257,7 +303,10 @@ fn Pair.check_quote(self, request: Request) {
   }
 
   check_lasts(@held, request, quote)
-  if quote.aftermath is some(after) { check_aftermath(first.after, id, after) }
+  if quote.aftermath is some(after) {
+    check_aftermath(first.after, id, after)
+    expect after.forgone_renewals == forgone_in_model(@plain, first.after, id)
+  }
 }
 
 test "a quote names the day on which more of what's kept is no longer refundable" {
