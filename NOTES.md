@@ -51,6 +51,8 @@ None. The owner has decided questions 1 to 15, which are at the end.
   new promotional credit, whose expiry, and sail-by date if it has one, are each the later of the old
   date and the new date.
 - Only the money that leaves is renewed. What's in the old credit, or stays on the booking, isn't.
+- A move's quote lists the renewals that it gives up in order of the credits' names, compared as text, so
+  FCC-B-10 comes before FCC-B-2. It leaves out a credit's refundable money, which would come back in cash.
 - A renewed promotion is numbered after the credits that the same event issues for paid money, and
   never shares one with it. Promotions that one event renews with the same owner and terms share a
   credit, in whatever order they list their ladders.
@@ -77,7 +79,7 @@ None. The owner has decided questions 1 to 15, which are at the end.
 - Names are compared exactly, so Ann and ann are two people. No two payments or promotions share an id.
 - A day is worse for a quote if the penalty or the "no longer refundable" figure is higher, or if any
   one person's money, taken credit by credit, comes back less in cash, less refundable or less usable,
-  or is charged more.
+  or is charged more. It isn't worse just because canceling instead of moving would renew more by then.
 - A statement, trace or quote for a day before the history's last event is refused, and so is asking
   what's refundable on such a day.
 - Only money on a booking or in a credit is called refundable, and not what's been refunded or charged.

@@ -69,6 +69,8 @@ can bear the penalty, and spare another payer's cash.
 
 When money leaves a trip that the line canceled, a promotion with less time left than a new credit
 would have is renewed. It comes back in a new promotional credit, for the same people and ladders.
+A move renews no money that stays on the booking. So its quote has a line for each credit whose money
+would stay, and would be renewed by canceling that day instead, without `as_credit`.
 
 The credits that a booking B gives rise to are named `FCC-B-1`, `FCC-B-2` and so on.
 [NOTES.md](NOTES.md) has the finer rules.
@@ -149,7 +151,8 @@ has the kind `:tax`, there and on receipts, whose cash includes it. A booking's 
 place `:booking(id)`, and its tax money in `:taxes(id)`. `account.amount_due` gives what's due on the
 fare, and `account.taxes_due` what's due on taxes. Both are 0 once the guest has canceled, and on a trip
 that the line canceled until it's moved. A move's quote has both in its `aftermath`, along with
-`worse_from`, the first day on which canceling would get worse after that move.
+`worse_from`, the first day on which canceling would get worse after that move, and
+`forgone_renewals`, the money that canceling instead would renew.
 
 **A balance's kind is as it was last recorded, and a ladder can have overtaken it.** Money that's recorded
 as `:refundable` may be on a fare that has turned credit-only, or has sailed. So ask

@@ -3,7 +3,7 @@ import time { Date }
 import ./cruise/account { Account }
 import ./cruise/ledger
 import ./cruise/money
-import ./cruise/quote { Offer, Quote, Request }
+import ./cruise/quote { ForgoneRenewal, Offer, Quote, Request }
 import ./cruise/receipt { Line, Totals }
 import ./wording { columns, kind_name }
 
@@ -40,6 +40,7 @@ pub fn lines(account: Account, day: Date, request: Request) -> List<Text> {
       out.push("{money.format(after.taxes_due)} would be due on taxes.")
     }
 
+    out += after.forgone_renewals.map(describe_forgone)
     out.push("Canceling right after would return {summary(after.if_canceled)}.")
     if after.worse_from is some(worse) {
       out.push("After this move, canceling gets worse from {worse}.")
@@ -55,6 +56,12 @@ fn summary(totals: Totals) -> Text {
   if totals.cash > 0 { parts.push("{money.format(totals.cash)} in cash") }
   if totals.credit > 0 { parts.push("{money.format(totals.credit)} in credit") }
   if parts.is_empty() { "nothing" } else { parts.join(" and ") }
+}
+
+fn describe_forgone(renewal: ForgoneRenewal) -> Text {
+  ForgoneRenewal { credit, amount, use_by, new_date } = renewal
+  "Moving doesn't renew {money.format(amount)} from credit {credit} (use by {use_by}). "
+    + "Canceling instead would renew it until {new_date}."
 }
 
 fn receipt_table(offer: Offer) -> List<Text> {

@@ -2,11 +2,14 @@
 // the real event to a copy of the account, so it has no rules of its own to get wrong.
 import time { Date }
 import ./account { Account }
+import ./booking { Booking }
+import ./credit { Credit }
 import ./event { Cancel, Event, Move }
 import ./ledger { Holding }
 import ./money { Amount }
 import ./names { Name }
 import ./receipt { Line, Receipt, Totals }
+import ./settlement { Stake }
 
 pub type Request = cancel(Cancel) | move(Move)
 
@@ -114,6 +117,7 @@ fn prospect_on(take trial: Account, day: Date, request: Request) -> Prospect {
 }
 
 fn after_moving(take trial: Account, day: Date, move: Move) -> Aftermath {
+  unmoved = copy trial.booking(move.booking)
   _ = trial.apply(day, :move(move))
   canceling: Request = :cancel(Cancel { booking: move.booking })
   canceled = prospect_on(trial, day, canceling)
@@ -122,7 +126,28 @@ fn after_moving(take trial: Account, day: Date, move: Move) -> Aftermath {
     taxes_due: trial.taxes_due(move.booking),
     if_canceled: canceled.offer.receipt.totals(),
     worse_from: worse_offers(trial, canceling, canceled, first_only: true).first()?.day,
+    forgone_renewals: forgone_renewals(trial, day, move.booking, unmoved),
   }
+}
+
+// Asks how the money that a move kept would have come back from the booking as it was.
+fn forgone_renewals(moved: Account, day: Date, id: Name, unmoved: Booking) -> List<ForgoneRenewal> {
+  var found = Map<Name, ForgoneRenewal>()
+  for holding in moved.ledger.holdings(:booking(id)) {
+    origin = moved.credit_behind(holding) else continue
+    form = Stake { holding, origin }.form(unmoved, day, as_credit: false)
+    :new_credit(expires, restrictions) = form else continue
+    edit renewal = found.get_or_insert(origin.id, ForgoneRenewal {
+      credit: origin.id,
+      amount: 0,
+      use_by: origin.last_day(),
+      new_date: Credit { ..origin, expires, restrictions }.last_day(),
+    })
+
+    renewal.amount += holding.amount
+  }
+
+  found.values().sorted_by(renewal => renewal.credit)
 }
 
 // Totals aren't enough, since a credit-only step can change which money pays the same penalty.
