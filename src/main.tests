@@ -1064,6 +1064,25 @@ test "a quote to move has a line for each credit that would be renewed, and no o
   })
 }
 
+test "an unpaid fare is still due after the sailing, but can't be paid" with scenarios {
+  after_sailing = "statement in --on 2027-09-02"
+  heading = "Booking B for Ann, standard fare of 2,000.00: sailed 2027-09-01"
+  with_taxes([deposit], () => {
+    expect run_command(after_sailing).stdout.lines()[2..4]
+      == ["{heading}, 1,700.00 due on the fare", "  Taxes are 300.00, with 300.00 due."]
+
+    write_taxed([deposit, payment("Q", `"amount": 1700`).replace("2027-01-08", "2027-09-02")])
+    expect run_command(after_sailing)
+      == refused("events[2], on 2027-09-02: the ship sailed on 2027-09-01")
+
+    write_file("in", history_of([untaxed_booking, deposit]))
+    expect run_command(after_sailing).stdout.lines()[2] == "{heading}, 1,700.00 due"
+
+    write_file("in", history_of(paid_in_full("standard")))
+    expect run_command(after_sailing).stdout.lines()[2] == heading
+  })
+}
+
 test "a name can't send control codes to the terminal" with scenarios {
   with_history([], () => {
     write_file("in", example.replace("Ann", `A\u001b[2J`))
