@@ -36,3 +36,22 @@ test "the library calls just the money refundable that the statement does" (seed
     expect listed == marked_refundable(lines(account, day))
   })
 }
+
+// Returns the amount that comes before the word "due" in a line, if there is one.
+fn shown_due(line: Str) -> Text {
+  (before, after) = line.cut_text(" due")
+  if after is none { return money.format(0) }
+  before.words().last() else panic("an amount comes first")
+}
+
+test "a statement shows just what the library says is due" (seed: u32) {
+  for_each_day(seed, (account, day) => {
+    printed = lines(account, day)
+    for id, booking in account.bookings {
+      at = printed.find_where(line => line.starts_with("Booking {id} ")) else panic("it's listed")
+      expect shown_due(printed[at]) == money.format(account.amount_due(id))
+      for_taxes = if booking.taxes > 0 { shown_due(printed[at + 1]) } else { money.format(0) }
+      expect for_taxes == money.format(account.taxes_due(id))
+    }
+  })
+}
