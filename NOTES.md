@@ -76,6 +76,7 @@ None. The owner has decided questions 1 to 15, which are at the end.
   of it does when the guest cancels. The last paid goes first, and a receipt lists it after fare money.
 - A statement gives a booking's taxes unless they're 0, and what's due on them unless the guest or the
   line has canceled. Its totals have a column for taxes once any tax money has been paid.
+- After the sailing day, a statement goes on showing an unpaid fare as due, though it can't be paid.
 - Names are compared exactly, so Ann and ann are two people. No two payments or promotions share an id.
 - A day is worse for a quote if the penalty or the "no longer refundable" figure is higher, or if any
   one person's money, taken credit by credit, comes back less in cash, less refundable or less usable,

@@ -60,10 +60,12 @@ fn booking_lines(account: Account, id: Name, booking: Booking, day: Date) -> Lis
   trip = booking.trip
   has_sailed = booking.has_sailed(day)
   has_taxes = booking.taxes > 0
+  due = account.amount_due(id)
+  fare_due = "{money.format(due)} due" + if has_taxes { " on the fare" } else { "" }
   state: Text = match booking.status {
-    :active if has_sailed => "sailed {trip.sails}"
-    :active => "sails {trip.sails}, {money.format(account.amount_due(id))} due"
-      + if has_taxes { " on the fare" } else { "" }
+    :active if has_sailed and due == 0 => "sailed {trip.sails}"
+    :active if has_sailed => "sailed {trip.sails}, {fare_due}"
+    :active => "sails {trip.sails}, {fare_due}"
     :canceled_by_line =>
       "the line canceled the {trip.sails} sailing, so it's free to move or cancel"
     :canceled => "canceled"
