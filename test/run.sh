@@ -52,6 +52,11 @@ awk 'BEGIN {
 expect_line 'G2000  *promotional credit FCC-B-2000 ' quote-cancel renewals.json B --on 2020-01-01
 expect_line 'returns 1,999.00 in credit' quote-move renewals.json B 2020-07-01 --fare 1 --on 2020-01-01
 
+# A move that keeps them all lists every renewal that it gives up.
+keep='B 2020-07-01 --on 2020-01-01'
+expect_line 'renew 1.00 from credit G2000 (use by 4020-01-01).* until 5020-01-01' quote-move renewals.json $keep
+[ "$(grep -c "^Moving doesn't renew" out)" -eq 2000 ] || { echo "expected 2,000 renewals"; exit 1; }
+
 # A move leaves 1,500 of those promotions behind, with and without the line's cancellation.
 sed 's/"line_cancel",/"set_taxes", "taxes": 0,/' renewals.json > leaving.json
 leave='B 3521-01-01 --leave-promotions --on 2020-01-01'
