@@ -64,8 +64,8 @@ Events are in date order. Each has a `date`, an `event`, and these fields (`?` m
 
 Two people who share a cabin should have a booking each. On one booking they don't share a penalty.
 Whoever owns it, non-refundable money bears it first, then refundable money, then promotions, and within
-each the earliest "use by" day goes first, and then the earliest payment. So credit that's added later
-can bear the penalty, and spare another payer's cash.
+each the earliest "use by" day goes first, and then what reached the booking first. So credit that's
+added later can bear the penalty, and spare another payer's cash.
 
 When money leaves a trip that the line canceled, a promotion with less time left than a new credit
 would have is renewed. It comes back in a new promotional credit, for the same people and ladders.
@@ -213,6 +213,12 @@ Taxes
 - At each move or cancellation, taxes make no difference to how much fare money stays or is charged, or
   to the penalty that travels.
 
+What the library answers
+- Nothing is due on a booking that's marked as canceled, by the guest or the line. On any other, what's
+  due is its fare less its fare money, and its taxes less its tax money.
+- `account.refundable` lists only money that's recorded as refundable, in a credit or on a booking that
+  hasn't sailed or turned credit-only. It's refused just for a day before the last event.
+
 The limits: those rules rely on the following, which is only tested.
 - **A cancellation is remembered.** The line's marks the trip as canceled, which is what forgives its
   penalty and renews its credits. The guest's closes the booking.
@@ -235,11 +241,14 @@ Also only tested:
 - that a move which no promotion would have stopped is the same with `leave_promotions` as without
 - that promotions make no difference to any payment over a whole history, nor taxes to fare money
 - that the tax money which was paid last comes back first
-- quotes, which run the real event on a copy, and the days on which they get worse
+- that `account.refundable` leaves out no refundable money
+- that the statement and the library agree on what's due and what's refundable
+- quotes, which run the real event on a copy, and the renewals that a move gives up
+- the days on which a quote gets worse, and that none of its figures does so before a day that it names
 
 The tests are examples, and random histories on random ladders. Those are compared with a plain model
 of the whole account (src/cruise/model.tests), which calls none of the library's functions. For quotes,
 the model is tried on every day.
 
-Only tested by examples: reading the JSON, what a quote says would follow a move, and all that the
-command prints.
+Only tested by examples: reading the JSON, what a quote says would be due after a move, and the rest of
+what the command prints.
