@@ -97,7 +97,7 @@ begins:
 
 The option is no way around a penalty. If the penalty reached is more than the booking's other fare
 money, the promotion pays the difference, and only the rest of it comes back. The quote shows that
-charge, or the day on which it would begin (question 15 in NOTES.md).
+charge, or the day on which it would begin.
 
 ## Taxes and port fees
 
@@ -179,8 +179,7 @@ Every cent
 Moves and penalties
 - A booking has the sailing, fare and ladder that it was booked on or last moved to.
 - The guest's cancellation empties the booking and charges exactly its penalty, as far as its fare
-  money goes. Once a promotion has been charged at a move, paid money owes a higher penalty of its own
-  (question 5 in NOTES.md).
+  money goes. Once a promotion has been charged at a move, paid money owes a higher penalty of its own.
 - A move keeps all the fare money that fits the new fare. With `leave_promotions`, that leaves out
   promotions that don't allow the new trip.
 - A move charges what canceling would have, less the fare money that stays on the booking. The rest of
