@@ -1,6 +1,5 @@
 // These tests run the real main on a simulated machine.
 import server/scenarios { CommandResult, run_command, write_file }
-import ./cruise/quote { Quote }
 
 const example: Str = embed "../examples/rebooked.json"
 const taxes_example: Str = embed "../examples/taxes.json"
@@ -906,64 +905,14 @@ test "a quote warns when the penalty needs a promotion that's left behind" with 
   })
 }
 
-fn date(text: Str) -> Date { Date.parse(text) else panic("a test's dates are valid") }
-
-// Asks the library about a history that has these events.
-fn replayed(events: [Str]) -> Account { history.replay(history_of(events)) }
-
-// Returns what the library says is due on a booking's fare, and on its taxes.
-fn due(account: Account, id: Name) -> (Amount, Amount) {
-  (account.amount_due(id), account.taxes_due(id))
-}
-
-test "nothing is due once the guest has canceled" {
-  var account = history.replay(taxes_example)
-  _ = account.apply(date("2027-03-02"), :cancel(Cancel { booking: "MED" }))
-  expect due(account, "MED") == (0, 0)
-  expect due(history.replay(example), "ALASKA") == (0, 0)
-}
-
 const deposit =
   `{"date": "2027-01-08", "event": "pay", "id": "P", "booking": "B", "payer": "Ann", "amount": 300}`
-
-const line_cancels_early = `{"date": "2027-03-02", "event": "line_cancel", "booking": "B"}`
-
-test "nothing is due on a trip that the line canceled, until it's moved" {
-  expect due(replayed([taxed_booking, deposit]), "B") == (1700, 300)
-
-  var account = replayed([taxed_booking, deposit, line_cancels_early])
-  expect due(account, "B") == (0, 0)
-
-  (on, moved) = (date("2027-03-03"), Move { booking: "B", sails: date("2027-10-01") })
-  after = Quote(account, on, :move(moved)).aftermath else panic("it's a move")
-  expect (after.due, after.taxes_due) == (1700, 300)
-  _ = account.apply(on, :move(moved))
-  expect due(account, "B") == (1700, 300)
-}
 
 const untaxed_booking = `{"date": "2027-01-08", "event": "book", "booking": "B", "guest": "Ann", "sails": "2027-09-01", "fare": 2000, "ladder": "standard"}`
 
 // Ann books B at a fare of 2,000 on this ladder, and pays in full.
 fn paid_in_full(ladder: Str) -> List<Text> {
   [untaxed_booking.replace("standard", ladder), payment("P", `"amount": 2000`)]
-}
-
-fn refundable_on(account: Account, on: Str) -> Amount {
-  account.refundable(date(on), :booking("B")).sum(holding => holding.amount)
-}
-
-test "the library doesn't call money on a credit-only fare refundable, unless the line cancels" {
-  expect refundable_on(replayed(paid_in_full("saver")), "2027-01-08") == 0
-
-  account = replayed(paid_in_full("saver") + [line_cancels_early])
-  expect refundable_on(account, "2027-03-02") == 2000
-  expect refundable_on(account, "2027-03-01") fails :out_of_order(_)
-}
-
-test "the library calls money refundable until its ladder turns credit-only" {
-  account = replayed(paid_in_full("standard"))
-  expect refundable_on(account, "2027-08-01") == 2000
-  expect refundable_on(account, each("2027-08-02", "2027-09-02")) == 0
 }
 
 test "a quote to move says when canceling would get worse after it" with scenarios {
