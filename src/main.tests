@@ -1,5 +1,6 @@
 // These tests run the real main on a simulated machine.
 import server/scenarios { CommandResult, run_command, write_file }
+import ./cruise/written { History }
 
 const example: Str = embed "../examples/rebooked.json"
 const taxes_example: Str = embed "../examples/taxes.json"
@@ -7,6 +8,22 @@ const expected_statement: Str = embed "../test/expected/statement.txt"
 const expected_trace: Str = embed "../test/expected/trace.txt"
 const expected_cancel: Str = embed "../test/expected/quote-cancel.txt"
 const expected_move: Str = embed "../test/expected/quote-move.txt"
+
+// Runs a command such as "quote-cancel B", with the history as the file that follows its first
+// word.
+pub fn run(given: History, command: Str) -> CommandResult {
+  (name, rest) = command.cut(' ')
+  var outcome = CommandResult {}
+  scenarios.run(main, autostart: false, files: [("in", given.json)], () => {
+    outcome = run_command("{name} in {rest else ""}")
+  })
+
+  outcome
+}
+
+pub fn refused(reason: Str) -> CommandResult {
+  CommandResult { exit_code: 1, stderr: "cruise: {reason}\n" }
+}
 
 // The file `in` is the example, with these events added to its end.
 fn with_history(more: [Str], scene: fn()) {
@@ -22,23 +39,6 @@ test "the example's statement" with scenarios {
   with_history([], () => {
     expect run_command("statement in --on 2027-01-08")
       == CommandResult { stdout: expected_statement }
-  })
-}
-
-test "a statement doesn't call money refundable once it's too late" with scenarios {
-  with_history([], () => {
-    expect run_command("statement in --on 2027-07-15").stdout
-      .contains("AMEX-2    no longer refundable")
-    expect run_command("statement in --on 2027-08-15").stdout.contains("AMEX-2    spent")
-  })
-}
-
-test "an expired credit is lost, apart from its refundable money" with scenarios {
-  with_history([canceled_for_credit], () => {
-    printed = run_command("statement in --on 2029-01-01").stdout
-    expect printed.contains("Credit FCC-CARIB-1 for Ben: expired 2028-01-08, not transferable\n")
-    expect printed.contains("In credits               1,700.00         0.00\n")
-    expect printed.contains("Lost in expired credits    350.00       200.00\n")
   })
 }
 
@@ -112,38 +112,6 @@ fn with_deposit(more: [Str], scene: fn()) {
   with_events(start + more, scene)
 }
 
-test "a promotion that pays a penalty doesn't come back as cash, and the agent is told"
-    with scenarios {
-  events = [
-    `{"date": "2027-01-08", "event": "promotion", "id": "GIFT", "owner": "Ann", "amount": 1500, "expires": "2028-12-31"}`,
-    `{"date": "2027-01-08", "event": "redeem", "credit": "GIFT", "booking": "B", "amount": 1500}`,
-    `{"date": "2027-04-10", "event": "move", "booking": "B", "sails": "2028-01-01", "fare": 500}`,
-    `{"date": "2027-04-10", "event": "move", "booking": "B", "sails": "2028-02-01", "fare": 4000}`,
-    `{"date": "2027-04-10", "event": "pay", "id": "P2", "booking": "B", "payer": "Ann", "amount": 3500}`,
-  ]
-  warning = "For paid money the penalty is 2,000.00, since what promotions covered doesn't count.\n"
-  (count, command, expected) = each(
-    (2, "quote-move in B 2028-01-01 --fare 500", warning),
-    (5, "statement in", warning),
-    (5, "quote-cancel in B", "returns 2,000.00 in cash.\n"),
-  )
-  with_deposit(events[..count], () => {
-    expect run_command("{command} --on 2027-04-10").stdout.contains(expected)
-  })
-}
-
-test "a penalty that's more than the new fare is shown in full, but never billed" with scenarios {
-  moved =
-    `{"date": "2027-04-10", "event": "move", "booking": "B", "sails": "2028-01-01", "fare": 1200}`
-  with_deposit([moved], () => {
-    printed = run_command("statement in --on 2027-04-10").stdout
-    expect printed.contains("fare of 1,200.00: sails 2028-01-01, 700.00 due\n")
-    expect printed.contains("A penalty of 2,000.00 comes out before anything is returned.\n")
-    expect run_command("quote-cancel in B --on 2027-04-10").stdout
-      .starts_with("Canceling B on 2027-04-10 returns nothing.\n  500.00  Ann's P1  penalty\n\n")
-  })
-}
-
 test "a quote explains a worse day that its totals don't show" with scenarios {
   events = [
     `{"date": "2027-01-08", "event": "book", "booking": "A", "guest": "Ann", "sails": "2027-12-01", "fare": 3000, "ladder": "standard"}`,
@@ -193,23 +161,6 @@ test "a credit is lost once its last sailing date has passed, apart from what's 
     ("statement in --on 2027-07-01", "Lost in expired credits    0.00       100.00\n"),
   )
   with_deposit(events, () => { expect run_command(command).stdout.contains(expected) })
-}
-
-test "the promotion that has to be used sooner pays the penalty" with scenarios {
-  events = [
-    `{"date": "2027-01-08", "event": "book", "booking": "B", "guest": "Ann", "sails": "2027-06-01", "fare": 2000, "ladder": "standard"}`,
-    `{"date": "2027-01-08", "event": "promotion", "id": "YEAR", "owner": "Ann", "amount": 500, "expires": "2027-12-31"}`,
-    `{"date": "2027-01-08", "event": "promotion", "id": "SPRING", "owner": "Ann", "amount": 500, "expires": "2028-12-31", "restrictions": {"sail_by": "2027-06-30"}}`,
-    `{"date": "2027-01-08", "event": "redeem", "credit": "YEAR", "booking": "B", "amount": 500}`,
-    `{"date": "2027-01-08", "event": "redeem", "credit": "SPRING", "booking": "B", "amount": 500}`,
-  ]
-  with_events(events, () => {
-    expect run_command("quote-cancel in B --on 2027-03-10").stdout.lines()[..3] == [
-      "Canceling B on 2027-03-10 returns 500.00 in credit.",
-      "  500.00  Ann's SPRING  penalty",
-      "  500.00  Ann's YEAR    promotional credit YEAR (use by 2027-12-31, not transferable)",
-    ]
-  })
 }
 
 const short_promotion = `"expires": "2027-01-31", "restrictions": {"sail_by": "2027-09-30"}`
@@ -527,10 +478,6 @@ fn payment(id: Str, amounts: Str) -> Text {
     + `", `
     + amounts
     + `}`
-}
-
-fn refused(reason: Str) -> CommandResult {
-  CommandResult { exit_code: 1, stderr: "cruise: {reason}\n" }
 }
 
 test "a payment that doesn't fit the fare and the taxes is refused" with scenarios {
@@ -905,9 +852,6 @@ test "a quote warns when the penalty needs a promotion that's left behind" with 
   })
 }
 
-const deposit =
-  `{"date": "2027-01-08", "event": "pay", "id": "P", "booking": "B", "payer": "Ann", "amount": 300}`
-
 const untaxed_booking = `{"date": "2027-01-08", "event": "book", "booking": "B", "guest": "Ann", "sails": "2027-09-01", "fare": 2000, "ladder": "standard"}`
 
 // Ann books B at a fare of 2,000 on this ladder, and pays in full.
@@ -1010,25 +954,6 @@ test "a quote to move has a line for each credit that would be renewed, and no o
       "Canceling right after would return 700.00 in cash and 300.00 in credit.",
       "After this move, canceling gets worse from 2028-07-01.",
     ]
-  })
-}
-
-test "an unpaid fare is still due after the sailing, but can't be paid" with scenarios {
-  after_sailing = "statement in --on 2027-09-02"
-  heading = "Booking B for Ann, standard fare of 2,000.00: sailed 2027-09-01"
-  with_taxes([deposit], () => {
-    expect run_command(after_sailing).stdout.lines()[2..4]
-      == ["{heading}, 1,700.00 due on the fare", "  Taxes are 300.00, with 300.00 due."]
-
-    write_taxed([deposit, payment("Q", `"amount": 1700`).replace("2027-01-08", "2027-09-02")])
-    expect run_command(after_sailing)
-      == refused("events[2], on 2027-09-02: the ship sailed on 2027-09-01")
-
-    write_file("in", history_of([untaxed_booking, deposit]))
-    expect run_command(after_sailing).stdout.lines()[2] == "{heading}, 1,700.00 due"
-
-    write_file("in", history_of(paid_in_full("standard")))
-    expect run_command(after_sailing).stdout.lines()[2] == heading
   })
 }
 
