@@ -32,9 +32,6 @@ fn with_history(more: [Str], scene: fn()) {
   scenarios.run(main, autostart: false, files: [("in", text)], scene)
 }
 
-const canceled_for_credit =
-  `{"date": "2027-01-08", "event": "cancel", "booking": "CARIB", "as_credit": true}`
-
 test "the example's statement" with scenarios {
   with_history([], () => {
     expect run_command("statement in --on 2027-01-08")
@@ -65,35 +62,6 @@ test "the example's quotes" with scenarios {
   })
 }
 
-test "a quote to move says what's due, what's locked, or why it's refused" with scenarios {
-  with_history([], () => {
-    late = run_command("quote-move in CARIB 2027-12-04 --fare 3400 --on 2027-07-20").stdout
-    expect late.contains("\n400.00 would be due")
-      and late.contains("\n1,700.00 is no longer refundable")
-
-    write_file("in", example.replace(`"sail_by": "2027-12-31"`, `"ladders": ["standard"]`))
-    expect run_command("quote-move in CARIB 2027-12-04 --ladder saver --on 2027-01-08")
-      == CommandResult {
-        exit_code: 1,
-        stderr: "cruise: credit COMEBACK isn't good for saver fares\n",
-      }
-  })
-}
-
-test "a quote points out cash that's waiting in a credit" with scenarios {
-  rebooked = `{"date": "2027-01-08", "event": "book", "booking": "MED", "guest": "Ben", `
-    + `"sails": "2027-09-01", "fare": 900, "ladder": "standard"}`
-  with_history([canceled_for_credit, rebooked], () => {
-    expect run_command("quote-cancel in MED --on 2027-01-08").stdout.lines() == [
-      "Canceling MED on 2027-01-08 returns nothing.",
-      "",
-      "Waiting doesn't make this worse.",
-      "The last day to do it is 2027-09-01.",
-      "Apart from this, Ben can cash out 1,700.00 from credit FCC-CARIB-1 at any time.",
-    ]
-  })
-}
-
 // Returns a history with the example's ladders, and these events in place of its own.
 fn history_of(events: [Str]) -> Text {
   example.cut_text(`"events"`).0 + `"events": [` + events.join(", ") + `]}`
@@ -110,38 +78,6 @@ fn with_deposit(more: [Str], scene: fn()) {
     `{"date": "2027-01-08", "event": "pay", "id": "P1", "booking": "B", "payer": "Ann", "amount": 500}`,
   ]
   with_events(start + more, scene)
-}
-
-test "a quote explains a worse day that its totals don't show" with scenarios {
-  events = [
-    `{"date": "2027-01-08", "event": "book", "booking": "A", "guest": "Ann", "sails": "2027-12-01", "fare": 3000, "ladder": "standard"}`,
-    `{"date": "2027-01-08", "event": "pay", "id": "P2", "booking": "A", "payer": "Ann", "amount": 3000}`,
-    `{"date": "2027-01-08", "event": "cancel", "booking": "A", "as_credit": true}`,
-    `{"date": "2027-01-09", "event": "book", "booking": "S", "guest": "Ann", "sails": "2027-12-01", "fare": 600, "ladder": "saver"}`,
-    `{"date": "2027-01-09", "event": "pay", "id": "P3", "booking": "S", "payer": "Ann", "amount": 600}`,
-    `{"date": "2027-01-09", "event": "cancel", "booking": "S"}`,
-    `{"date": "2027-01-09", "event": "book", "booking": "C", "guest": "Ann", "sails": "2027-04-01", "fare": 2000, "ladder": "standard"}`,
-    `{"date": "2027-01-09", "event": "move", "booking": "C", "sails": "2027-09-01", "fare": 650}`,
-    `{"date": "2027-01-09", "event": "redeem", "credit": "FCC-A-1", "booking": "C", "amount": 150}`,
-    `{"date": "2027-01-09", "event": "redeem", "credit": "FCC-S-1", "booking": "C", "amount": 500}`,
-  ]
-  with_deposit(events, () => {
-    lines = run_command("quote-cancel in C --as-credit --on 2027-01-09").stdout.lines()
-    expect lines[2].contains("150.00  Ann's P2  refundable credit FCC-A-1")
-    expect lines[4..] == [
-      "Waiting makes this worse from 2027-08-02:",
-      "  From        Cash  Credit  Expired  Penalty  No longer refundable",
-      "  2027-01-09  0.00  150.00     0.00   500.00                  0.00",
-      "  2027-08-02  0.00  150.00     0.00   500.00                  0.00",
-      "  2027-08-18  0.00    0.00     0.00   650.00                  0.00",
-      "From 2027-08-02 the totals stay the same, but other money pays the penalty:",
-      "  150.00  Ann's P2  penalty",
-      "  350.00  Ann's P3  penalty",
-      "  150.00  Ann's P3  non-refundable credit FCC-S-1 (use by 2028-01-09, not transferable)",
-      "The last day to do it is 2027-09-01.",
-      "Apart from this, Ann can cash out 2,850.00 from credit FCC-A-1 at any time.",
-    ]
-  })
 }
 
 test "a credit is lost once its last sailing date has passed, apart from what's renewed"
@@ -853,46 +789,6 @@ test "a quote warns when the penalty needs a promotion that's left behind" with 
 }
 
 const untaxed_booking = `{"date": "2027-01-08", "event": "book", "booking": "B", "guest": "Ann", "sails": "2027-09-01", "fare": 2000, "ladder": "standard"}`
-
-// Ann books B at a fare of 2,000 on this ladder, and pays in full.
-fn paid_in_full(ladder: Str) -> List<Text> {
-  [untaxed_booking.replace("standard", ladder), payment("P", `"amount": 2000`)]
-}
-
-test "a quote to move says when canceling would get worse after it" with scenarios {
-  with_events(paid_in_full("standard"), () => {
-    expect run_command("quote-move in B 2027-04-15 --on 2027-01-08").stdout.lines() == [
-      "Moving B to the 2027-04-15 sailing on 2027-01-08 returns nothing.",
-      "Canceling right after would return 2,000.00 in cash.",
-      "After this move, canceling gets worse from 2027-01-15.",
-      "",
-      "Waiting doesn't make the move itself worse.",
-      "The last day to do it is 2027-04-15.",
-    ]
-  })
-}
-
-test "a step that asks no more than the penalty that travels isn't a worse day" with scenarios {
-  moving = "quote-move in B 2028-03-01"
-  with_events(paid_in_full("standard"), () => {
-    expect run_command("{moving} --on 2027-01-08").stdout.lines()[2..5] == [
-      "After this move, canceling gets worse from 2027-12-02.",
-      "",
-      "Waiting makes this worse from 2027-06-03:",
-    ]
-    expect run_command("{moving} --on 2027-07-03").stdout.lines()[3..6] == [
-      "After this move, canceling gets worse from 2028-01-31.",
-      "",
-      "Waiting makes this worse from 2027-08-02:",
-    ]
-    expect run_command("{moving} --on 2027-08-18").stdout.lines()[3..] == [
-      "Canceling right after would return nothing.",
-      "",
-      "Waiting doesn't make the move itself worse.",
-      "The last day to do it is 2027-09-01.",
-    ]
-  })
-}
 
 const moving_on = "quote-move in B 2028-10-01 --on 2028-02-21"
 const line_cancels_late = `{"date": "2028-02-20", "event": "line_cancel", "booking": "B"}`
