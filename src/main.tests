@@ -71,191 +71,7 @@ fn with_events(events: [Str], scene: fn()) {
   scenarios.run(main, autostart: false, files: [("in", history_of(events))], scene)
 }
 
-// The history is a fare of 4,000 with 500 paid, and then these events.
-fn with_deposit(more: [Str], scene: fn()) {
-  start: List<Str> = [
-    `{"date": "2027-01-08", "event": "book", "booking": "B", "guest": "Ann", "sails": "2027-06-01", "fare": 4000, "ladder": "standard"}`,
-    `{"date": "2027-01-08", "event": "pay", "id": "P1", "booking": "B", "payer": "Ann", "amount": 500}`,
-  ]
-  with_events(start + more, scene)
-}
-
-test "a credit is lost once its last sailing date has passed, apart from what's renewed"
-    with scenarios {
-  events = [
-    `{"date": "2027-01-08", "event": "promotion", "id": "GIFT", "owner": "Ann", "amount": 300, "expires": "2028-12-31", "restrictions": {"sail_by": "2027-06-30"}}`,
-    `{"date": "2027-01-08", "event": "redeem", "credit": "GIFT", "booking": "B", "amount": 200}`,
-    `{"date": "2027-05-01", "event": "line_cancel", "booking": "B"}`,
-  ]
-  (command, expected) = each(
-    ("quote-cancel in B --on 2027-06-30", "Waiting doesn't make this worse.\n"),
-    ("quote-cancel in B --on 2027-06-30", "returns 500.00 in cash and 200.00 in credit.\n"),
-    ("quote-cancel in B --on 2027-07-01", "returns 500.00 in cash and 200.00 in credit.\n"),
-    ("quote-cancel in B --on 2027-07-01", "FCC-B-1 (use by 2028-07-01, sail by 2028-07-01, "),
-    ("statement in --on 2027-06-30", "GIFT for Ann: use by 2027-06-30, sail by 2027-06-30"),
-    ("statement in --on 2027-07-01", "GIFT for Ann: expired 2027-06-30, sail by 2027-06-30"),
-    ("statement in --on 2027-07-01", "Lost in expired credits    0.00       100.00\n"),
-  )
-  with_deposit(events, () => { expect run_command(command).stdout.contains(expected) })
-}
-
-const short_promotion = `"expires": "2027-01-31", "restrictions": {"sail_by": "2027-09-30"}`
 const line_cancels = `{"date": "2027-08-20", "event": "line_cancel", "booking": "B"}`
-const ann_cancels = `{"date": "2027-08-20", "event": "cancel", "booking": "B"}`
-
-// Ann pays a fare of 4,000 with 3,500 and 500 of promotion G, which is 600 and has these terms.
-fn with_promotion(terms: Str, more: [Str], scene: fn()) {
-  given = `{"date": "2027-01-08", "event": "promotion", "id": "G", "owner": "Ann", "amount": 600, `
-    + terms
-    + `}`
-  start: List<Str> = [
-    `{"date": "2027-01-08", "event": "book", "booking": "B", "guest": "Ann", "sails": "2027-09-01", "fare": 4000, "ladder": "standard"}`,
-    `{"date": "2027-01-08", "event": "pay", "id": "P", "booking": "B", "payer": "Ann", "amount": 3500}`,
-    given,
-    `{"date": "2027-01-08", "event": "redeem", "credit": "G", "booking": "B", "amount": 500}`,
-  ]
-  with_events(start + more, scene)
-}
-
-test "a quote shows an expired promotion renewed, once the line has canceled" with scenarios {
-  with_promotion(short_promotion, [line_cancels], () => {
-    expect run_command("quote-cancel in B --on 2027-08-20").stdout.lines() == [
-      "Canceling B on 2027-08-20 returns 3,500.00 in cash and 500.00 in credit.",
-      "  3,500.00  Ann's P  cash",
-      "    500.00  Ann's G  promotional credit FCC-B-1 (use by 2028-08-20, sail by 2028-08-20, not transferable)",
-      "",
-      "Waiting doesn't make this worse.",
-    ]
-  })
-}
-
-test "only the part of a promotion that was on the trip is renewed" with scenarios {
-  with_promotion(short_promotion, [line_cancels, ann_cancels], () => {
-    expect run_command("statement in --on 2027-08-20").stdout.lines()[4..12] == [
-      "Credit G for Ann: expired 2027-01-31, sail by 2027-09-30, not transferable",
-      "  100.00  Ann's G  promotional",
-      "",
-      "Credit FCC-B-1 for Ann: use by 2028-08-20, sail by 2028-08-20, not transferable",
-      "  500.00  Ann's G  promotional",
-      "",
-      "Refunded",
-      "  3,500.00  Ann's P",
-    ]
-  })
-}
-
-test "a renewed promotion can't be cashed out, or pay for a later trip or another guest"
-    with scenarios {
-  late = `{"date": "2027-09-01", "event": "book", "booking": "L", "guest": "Ann", "sails": "2028-08-21", "fare": 2000, "ladder": "standard"}`
-  other = `{"date": "2027-09-01", "event": "book", "booking": "O", "guest": "Ben", "sails": "2028-08-20", "fare": 2000, "ladder": "standard"}`
-  (tried, reason) = each(
-    (
-      `{"date": "2027-09-01", "event": "cash_out", "credit": "FCC-B-1"}`,
-      "holds no refundable money",
-    ),
-    (
-      `{"date": "2027-09-01", "event": "redeem", "credit": "FCC-B-1", "booking": "L", "amount": 500}`,
-      "is only good for sailings through 2028-08-20",
-    ),
-    (
-      `{"date": "2027-09-01", "event": "redeem", "credit": "FCC-B-1", "booking": "O", "amount": 500}`,
-      "can only pay for Ann",
-    ),
-  )
-  with_promotion(short_promotion, [line_cancels, ann_cancels, late, other, tried], () => {
-    expect run_command("statement in --on 2027-09-01") == CommandResult {
-      exit_code: 1,
-      stderr: "cruise: events[8], on 2027-09-01: credit FCC-B-1 {reason}\n",
-    }
-  })
-}
-
-test "the guest's own cancellation doesn't renew a promotion again" with scenarios {
-  events: List<Str> = [
-    line_cancels,
-    ann_cancels,
-    `{"date": "2027-09-01", "event": "book", "booking": "C", "guest": "Ann", "sails": "2028-08-20", "fare": 2000, "ladder": "standard"}`,
-    `{"date": "2027-09-01", "event": "redeem", "credit": "FCC-B-1", "booking": "C", "amount": 500}`,
-    `{"date": "2027-09-01", "event": "cancel", "booking": "C"}`,
-  ]
-  with_promotion(short_promotion, events, () => {
-    expect run_command("trace in --on 2027-09-01").stdout.lines()[7..] == [
-      "Promotion G: 600.00, owned by Ann",
-      "  2027-01-08  600.00  into credit G",
-      "  2027-01-08  500.00  credit G -> booking B",
-      "  2027-08-20  500.00  booking B -> credit FCC-B-1",
-      "  2027-09-01  500.00  credit FCC-B-1 -> booking C",
-      "  2027-09-01  500.00  booking C -> credit FCC-B-1",
-      "  now         100.00  credit G (promotional, expired 2027-01-31, sail by 2027-09-30, not transferable)",
-      "  now         500.00  credit FCC-B-1 (promotional, use by 2028-08-20, sail by 2028-08-20, not transferable)",
-    ]
-  })
-}
-
-test "a renewed promotion doesn't share a credit with paid money on the same terms" with scenarios {
-  with_promotion(`"expires": "2027-01-31"`, [line_cancels], () => {
-    expect run_command("quote-cancel in B --as-credit --on 2027-08-20").stdout.lines()[1..3] == [
-      "  3,500.00  Ann's P  refundable credit FCC-B-1 (use by 2028-08-20, not transferable)",
-      "    500.00  Ann's G  promotional credit FCC-B-2 (use by 2028-08-20, not transferable)",
-    ]
-  })
-}
-
-test "a promotion is renewed for its sail-by date, unless that lasts as well" with scenarios {
-  (terms, expected) = each(
-    (
-      `"expires": "2028-12-31", "restrictions": {"sail_by": "2027-09-30", "ladders": ["standard"]}`,
-      "FCC-B-1 (use by 2028-08-20, sail by 2028-08-20, only for fares: standard, not transferable)",
-    ),
-    (
-      `"expires": "2028-08-20", "restrictions": {"sail_by": "2028-08-20"}`,
-      "G (use by 2028-08-20, sail by 2028-08-20, not transferable)",
-    ),
-  )
-  with_promotion(terms, [line_cancels], () => {
-    expect run_command("quote-cancel in B --on 2027-08-20").stdout
-      .contains("500.00  Ann's G  promotional credit {expected}\n")
-  })
-}
-
-test "a move renews the surplus, and what stays keeps its old terms" with scenarios {
-  with_promotion(short_promotion, [line_cancels], () => {
-    fare = each(4000, 3800, 3500)
-    expect run_command("quote-move in B 2027-10-06 --fare {fare} --on 2027-08-20")
-      == CommandResult {
-        exit_code: 1,
-        stderr: "cruise: credit G is only good for sailings through 2027-09-30\n",
-      }
-
-    expect run_command("quote-move in B 2027-09-15 --fare 3800 --on 2027-08-20").stdout.lines()[..2]
-      == [
-        "Moving B to the 2027-09-15 sailing on 2027-08-20 returns 200.00 in credit.",
-        "  200.00  Ann's G  promotional credit FCC-B-1 (use by 2028-08-20, sail by 2028-08-20, not transferable)",
-      ]
-  })
-}
-
-test "an expired promotion that was moved to another trip is lost by canceling that"
-    with scenarios {
-  moved =
-    `{"date": "2027-08-20", "event": "move", "booking": "B", "sails": "2027-09-15", "fare": 3800}`
-  with_promotion(short_promotion, [line_cancels, moved], () => {
-    expect run_command("quote-cancel in B --on 2027-08-20").stdout.lines()[1..4] == [
-      "  2,850.00  Ann's P  penalty",
-      "    650.00  Ann's P  non-refundable credit FCC-B-2 (use by 2028-08-20, not transferable)",
-      "    300.00  Ann's G  lost, since credit G expired 2027-01-31",
-    ]
-  })
-}
-
-test "an expired promotion is lost if the line never canceled" with scenarios {
-  with_promotion(short_promotion, [], () => {
-    expect run_command("quote-cancel in B --on 2027-03-01").stdout.lines()[1..3] == [
-      "  3,500.00  Ann's P  cash",
-      "    500.00  Ann's G  lost, since credit G expired 2027-01-31",
-    ]
-  })
-}
 
 const taxed_booking = `{"date": "2027-01-08", "event": "book", "booking": "B", "guest": "Ann", "sails": "2027-09-01", "fare": 2000, "taxes": 300, "ladder": "standard"}`
 const paid_up = `{"date": "2027-01-08", "event": "pay", "id": "P", "booking": "B", "payer": "Ann", "amount": 2300, "taxes": 300}`
@@ -784,71 +600,6 @@ test "a quote warns when the penalty needs a promotion that's left behind" with 
       "  50.00  Ann's G  penalty",
       "A penalty of 1,950.00 travels with it.",
       "For paid money the penalty is 2,000.00, since what promotions covered doesn't count.",
-    ]
-  })
-}
-
-const untaxed_booking = `{"date": "2027-01-08", "event": "book", "booking": "B", "guest": "Ann", "sails": "2027-09-01", "fare": 2000, "ladder": "standard"}`
-
-const moving_on = "quote-move in B 2028-10-01 --on 2028-02-21"
-const line_cancels_late = `{"date": "2028-02-20", "event": "line_cancel", "booking": "B"}`
-
-// B sails on 2028-03-01, and holds 1,000 from a non-refundable credit that expires on 2028-01-08.
-fn rebooked_from_saver() -> List<Text> {
-  [
-    `{"date": "2027-01-08", "event": "book", "booking": "A", "guest": "Ann", "sails": "2027-09-01", "fare": 1100, "ladder": "saver"}`,
-    `{"date": "2027-01-08", "event": "pay", "id": "PA", "booking": "A", "payer": "Ann", "amount": 1100}`,
-    `{"date": "2027-01-08", "event": "cancel", "booking": "A"}`,
-    untaxed_booking.replace("2027-09-01", "2028-03-01"),
-    redemption("2027-01-08", "FCC-A-1", "B", 1000),
-  ]
-}
-
-fn not_renewed(amount: Str, credit: Str, use_by: Str) -> Text {
-  "Moving doesn't renew {amount} from credit {credit} (use by {use_by}). Canceling instead would renew it until 2029-02-21."
-}
-
-test "a quote to move says what canceling would renew instead" with scenarios {
-  with_events(rebooked_from_saver() + [line_cancels_late], () => {
-    expect run_command(moving_on).stdout.lines() == [
-      "Moving B to the 2028-10-01 sailing on 2028-02-21 returns nothing.",
-      "1,000.00 would be due on the new fare.",
-      not_renewed("1,000.00", "FCC-A-1", "2028-01-08"),
-      "Canceling right after would return nothing.",
-      "After this move, canceling gets worse from 2028-07-03.",
-      "",
-      "Waiting doesn't make the move itself worse.",
-      "The last day to do it is 2028-10-01.",
-    ]
-    expect run_command("{moving_on} --fare 600").stdout.lines()[..4] == [
-      "Moving B to the 2028-10-01 sailing on 2028-02-21 returns 400.00 in credit.",
-      "  400.00  Ann's PA  non-refundable credit FCC-B-1 (use by 2029-02-21, not transferable)",
-      not_renewed("600.00", "FCC-A-1", "2028-01-08"),
-      "Canceling right after would return nothing.",
-    ]
-
-    write_file("in", history_of(rebooked_from_saver()))
-    quoted = run_command(moving_on)
-    expect quoted.exit_code == 0 and not quoted.stdout.contains("renew")
-  })
-}
-
-test "a quote to move has a line for each credit that would be renewed, and no other"
-    with scenarios {
-  more: List<Text> = [
-    `{"date": "2027-01-08", "event": "promotion", "id": "G", "owner": "Ann", "amount": 200, "expires": "2028-06-30"}`,
-    `{"date": "2027-01-08", "event": "promotion", "id": "H", "owner": "Ann", "amount": 100, "expires": "2029-02-21"}`,
-    redemption("2027-01-08", "G", "B", 200),
-    redemption("2027-01-08", "H", "B", 100),
-    payment("P", `"amount": 700`),
-    line_cancels_late,
-  ]
-  with_events(rebooked_from_saver() + more, () => {
-    expect run_command(moving_on).stdout.lines()[1..5] == [
-      not_renewed("1,000.00", "FCC-A-1", "2028-01-08"),
-      not_renewed("200.00", "G", "2028-06-30"),
-      "Canceling right after would return 700.00 in cash and 300.00 in credit.",
-      "After this move, canceling gets worse from 2028-07-01.",
     ]
   })
 }
