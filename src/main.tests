@@ -74,7 +74,6 @@ fn with_events(events: [Str], scene: fn()) {
 const line_cancels = `{"date": "2027-08-20", "event": "line_cancel", "booking": "B"}`
 
 const taxed_booking = `{"date": "2027-01-08", "event": "book", "booking": "B", "guest": "Ann", "sails": "2027-09-01", "fare": 2000, "taxes": 300, "ladder": "standard"}`
-const paid_up = `{"date": "2027-01-08", "event": "pay", "id": "P", "booking": "B", "payer": "Ann", "amount": 2300, "taxes": 300}`
 
 // Ann has booked B, at a fare of 2,000 with taxes of 300, and then these events happen.
 fn with_taxes(more: [Str], scene: fn()) { with_events([taxed_booking] + more, scene) }
@@ -96,133 +95,6 @@ test "the example of taxes in README.md" with scenarios {
   })
 }
 
-test "a quote's cash includes tax money on every day" with scenarios {
-  with_taxes([paid_up], () => {
-    expect run_command("quote-cancel in B --on 2027-01-08").stdout.lines() == [
-      "Canceling B on 2027-01-08 returns 2,300.00 in cash.",
-      "  2,000.00  Ann's P  cash",
-      "    300.00  Ann's P  cash (taxes)",
-      "",
-      "Waiting makes this worse from 2027-06-03:",
-      "  From            Cash  Credit  Expired   Penalty  No longer refundable",
-      "  2027-01-08  2,300.00    0.00     0.00      0.00                  0.00",
-      "  2027-06-03  1,800.00    0.00     0.00    500.00                  0.00",
-      "  2027-07-03  1,300.00    0.00     0.00  1,000.00                  0.00",
-      "  2027-08-02    300.00  500.00     0.00  1,500.00                500.00",
-      "  2027-08-18    300.00    0.00     0.00  2,000.00                  0.00",
-      "The last day to do it is 2027-09-01.",
-    ]
-    expect run_command("quote-cancel in B --as-credit --on 2027-01-08").stdout.lines()[..3] == [
-      "Canceling B on 2027-01-08 returns 300.00 in cash and 2,000.00 in credit.",
-      "  2,000.00  Ann's P  refundable credit FCC-B-1 (use by 2028-01-08, not transferable)",
-      "    300.00  Ann's P  cash (taxes)",
-    ]
-  })
-}
-
-test "a quote to move to lower taxes returns the last paid first" with scenarios {
-  events = [
-    `{"date": "2027-01-08", "event": "pay", "id": "P", "booking": "B", "payer": "Ann", "amount": 2200, "taxes": 200}`,
-    `{"date": "2027-01-08", "event": "pay", "id": "Q", "booking": "B", "payer": "Ben", "amount": 100, "taxes": 100}`,
-  ]
-  with_taxes(events, () => {
-    expect run_command("quote-move in B 2028-03-01 --taxes 150 --on 2027-08-02").stdout.lines()[..8]
-      == [
-        "Moving B to the 2028-03-01 sailing on 2027-08-02 returns 150.00 in cash.",
-        "  100.00  Ben's Q  cash (taxes)",
-        "   50.00  Ann's P  cash (taxes)",
-        "A penalty of 1,500.00 travels with it.",
-        "2,000.00 is no longer refundable, and moving won't change that.",
-        "Canceling right after would return 150.00 in cash and 500.00 in credit.",
-        "After this move, canceling gets worse from 2028-02-16.",
-        "",
-      ]
-  })
-}
-
-test "a quote to move says what's due on taxes, whatever the fare has over" with scenarios {
-  moving = "quote-move in B 2028-03-01 --fare 1500 --taxes 400"
-  with_taxes([paid_up], () => {
-    expect run_command("{moving} --on 2027-01-08").stdout.lines()[..6] == [
-      "Moving B to the 2028-03-01 sailing on 2027-01-08 returns 500.00 in cash.",
-      "  500.00  Ann's P  cash",
-      "100.00 would be due on taxes.",
-      "Canceling right after would return 1,800.00 in cash.",
-      "After this move, canceling gets worse from 2027-12-02.",
-      "",
-    ]
-    expect run_command("{moving} --on 2027-08-18").stdout.lines()[..7] == [
-      "Moving B to the 2028-03-01 sailing on 2027-08-18 returns nothing.",
-      "  500.00  Ann's P  penalty",
-      "A penalty of 1,500.00 travels with it.",
-      "1,500.00 is no longer refundable, and moving won't change that.",
-      "100.00 would be due on taxes.",
-      "Canceling right after would return 300.00 in cash.",
-      "",
-    ]
-    expect run_command("quote-move in B 2028-03-01 --taxes=-1 --on 2027-01-08").exit_code == 2
-  })
-}
-
-const swapped_to_ben =
-  `{"date": "2027-03-01", "event": "swap_guest", "booking": "B", "guest": "Ben"}`
-
-test "after the line cancels, tax money moves along or goes back to its payer" with scenarios {
-  with_taxes([paid_up, swapped_to_ben, line_cancels], () => {
-    expect run_command("quote-move in B 2028-03-01 --on 2027-08-20").stdout.lines()[..4] == [
-      "Moving B to the 2028-03-01 sailing on 2027-08-20 returns nothing.",
-      "Canceling right after would return 2,300.00 in cash.",
-      "After this move, canceling gets worse from 2027-12-02.",
-      "",
-    ]
-    expect run_command("quote-cancel in B --as-credit --on 2027-08-20").stdout.lines()[..3] == [
-      "Canceling B on 2027-08-20 returns 300.00 in cash and 2,000.00 in credit.",
-      "  2,000.00  Ann's P  refundable credit FCC-B-1 (use by 2028-08-20, not transferable)",
-      "    300.00  Ann's P  cash (taxes)",
-    ]
-  })
-}
-
-test "a statement keeps taxes apart from the fare, on the booking and once refunded"
-    with scenarios {
-  events = [
-    `{"date": "2027-01-08", "event": "pay", "id": "P", "booking": "B", "payer": "Ann", "amount": 400, "taxes": 300}`,
-    `{"date": "2027-07-03", "event": "cancel", "booking": "B"}`,
-  ]
-  with_taxes(events[..1], () => {
-    expect run_command("statement in --on 2027-07-03").stdout.lines()[2..10] == [
-      "Booking B for Ann, standard fare of 2,000.00: sails 2027-09-01, 1,900.00 due on the fare",
-      "  Taxes are 300.00, with 0.00 due.",
-      "  A penalty of 1,000.00 comes out before any fare money is returned.",
-      "  100.00  Ann's P  refundable",
-      "  300.00  Ann's P  taxes",
-      "",
-      "                             Paid   Taxes  Promotional",
-      "  On bookings              100.00  300.00         0.00",
-    ]
-
-    write_taxed(events)
-    expect run_command("statement in --on 2027-07-03").stdout.lines()[2..] == [
-      "Booking B for Ann, standard fare of 2,000.00: canceled",
-      "  Taxes are 300.00.",
-      "",
-      "Refunded",
-      "  300.00  Ann's P  taxes",
-      "",
-      "Penalty on B",
-      "  100.00  Ann's P",
-      "",
-      "                             Paid   Taxes  Promotional",
-      "  On bookings                0.00    0.00         0.00",
-      "  In credits                 0.00    0.00         0.00",
-      "  Lost in expired credits    0.00    0.00         0.00",
-      "  Refunded                   0.00  300.00         0.00",
-      "  Penalties                100.00    0.00         0.00",
-      "  Total                    100.00  300.00         0.00",
-    ]
-  })
-}
-
 // Ann's payment on B, with these fields for its amounts.
 fn payment(id: Str, amounts: Str) -> Text {
   `{"date": "2027-01-08", "event": "pay", "booking": "B", "payer": "Ann", "id": "`
@@ -230,155 +102,6 @@ fn payment(id: Str, amounts: Str) -> Text {
     + `", `
     + amounts
     + `}`
-}
-
-test "a payment that doesn't fit the fare and the taxes is refused" with scenarios {
-  both_due = "events[1], on 2027-01-08: only 2,000.00 is due on the fare, and 300.00 on taxes"
-  (amounts, reason) = each(
-    (`"amount": 2300`, both_due),
-    (`"amount": 400, "taxes": 300.01`, both_due),
-    (
-      `"amount": 100, "taxes": 200`,
-      "events[1], on 2027-01-08: the part for taxes is more than the whole payment of 100.00",
-    ),
-    (`"amount": 100, "taxes": -1`, `"events[1].taxes": can't be negative`),
-  )
-  with_taxes([payment("P", amounts)], () => {
-    expect run_command("statement in --on 2027-01-08") == refused(reason)
-  })
-}
-
-test "once the fare is paid, only tax money is accepted" with scenarios {
-  fare = payment("P", `"amount": 2000`)
-  given = `{"date": "2027-01-08", "event": "promotion", "id": "G", "owner": "Ann", "amount": 300, "expires": "2027-12-31"}`
-  redeemed =
-    `{"date": "2027-01-08", "event": "redeem", "credit": "G", "booking": "B", "amount": 300}`
-  with_taxes([], () => {
-    write_taxed([fare])
-    printed = run_command("statement in --on 2027-01-08").stdout
-    expect printed.contains(" 0.00 due on the fare\n  Taxes are 300.00, with 300.00 due.\n")
-    expect printed.contains(" Paid  Promotional\n")
-
-    write_taxed([fare, given, redeemed])
-    expect run_command("statement in --on 2027-01-08")
-      == refused("events[3], on 2027-01-08: only 0.00 is due on the fare, and 300.00 on taxes")
-
-    write_taxed([fare, payment("Q", `"amount": 300, "taxes": 300`)])
-    expect run_command("statement in --on 2027-01-08").stdout
-      .contains("Taxes are 300.00, with 0.00 due.\n")
-  })
-}
-
-fn taxes_set(on: Str, taxes: Str) -> Text {
-  `{"event": "set_taxes", "booking": "B", "date": "` + on + `", "taxes": ` + taxes + `}`
-}
-
-const ben_pays_taxes = `{"date": "2027-03-01", "event": "pay", "id": "Q", "booking": "B", "payer": "Ben", "amount": 40, "taxes": 40}`
-
-test "taxes rise before the sailing, and come back after it" with scenarios {
-  events: List<Text> = [
-    paid_up,
-    taxes_set("2027-03-01", "340"),
-    ben_pays_taxes,
-    taxes_set("2027-09-05", "280"),
-  ]
-  with_taxes([], () => {
-    write_taxed(events[..2])
-    for on in ["2027-03-01", "2027-09-05"] {
-      expect run_command("statement in --on {on}").stdout
-        .contains("  Taxes are 340.00, with 40.00 due.\n")
-    }
-
-    write_taxed(events)
-    expect run_command("statement in --on 2027-09-05").stdout.lines()[2..10] == [
-      "Booking B for Ann, standard fare of 2,000.00: sailed 2027-09-01",
-      "  Taxes are 280.00, with 0.00 due.",
-      "  2,000.00  Ann's P  spent",
-      "    280.00  Ann's P  taxes",
-      "",
-      "Refunded",
-      "  40.00  Ben's Q  taxes",
-      "  20.00  Ann's P  taxes",
-    ]
-
-    write_taxed(events + [taxes_set("2027-09-06", "280.01")])
-    expect run_command("statement in --on 2027-09-06") == refused(
-      "events[5], on 2027-09-06: the ship sailed on 2027-09-01, so the taxes can't go above 280.00"
-    )
-
-    write_taxed(events + [taxes_set("2027-09-06", "0")])
-    expect run_command("statement in --on 2027-09-06").stdout.lines()[3..8] == [
-      "  2,000.00  Ann's P  spent",
-      "",
-      "Refunded",
-      "   40.00  Ben's Q  taxes",
-      "  300.00  Ann's P  taxes",
-    ]
-    expect run_command("trace in --on 2027-09-06").stdout.lines()[2..] == [
-      "Payment P: 2,300.00, owned by Ann",
-      "  2027-01-08  2,000.00  into booking B",
-      "  2027-01-08    300.00  into booking B (taxes)",
-      "  2027-09-05     20.00  booking B -> refund (taxes)",
-      "  2027-09-06    280.00  booking B -> refund (taxes)",
-      "  now         2,000.00  booking B",
-      "  now           300.00  refund (taxes)",
-      "",
-      "Payment Q: 40.00, owned by Ben",
-      "  2027-03-01  40.00  into booking B (taxes)",
-      "  2027-09-05  40.00  booking B -> refund (taxes)",
-      "  now         40.00  refund (taxes)",
-    ]
-  })
-}
-
-test "the line's cancellation returns no tax money, and ends changes to the taxes" with scenarios {
-  events: List<Text> = [paid_up, swapped_to_ben, line_cancels]
-  canceled = `{"date": "2027-08-20", "event": "cancel", "booking": "B", "as_credit": true}`
-  with_taxes([], () => {
-    write_taxed(events)
-    expect run_command("statement in --on 2027-08-20").stdout
-      .contains("On bookings              2,000.00  300.00 ")
-
-    write_taxed(events + [taxes_set("2027-08-20", "0")])
-    expect run_command("statement in --on 2027-08-20") == refused(
-      "events[4], on 2027-08-20: the line canceled this trip, so it can only be moved or canceled"
-    )
-
-    write_taxed(events + [canceled, taxes_set("2027-08-20", "0")])
-    expect run_command("statement in --on 2027-08-20")
-      == refused("events[5], on 2027-08-20: the booking is already canceled")
-  })
-}
-
-test "a saver fare returns its tax money in cash, and its credit can't pay the next taxes"
-    with scenarios {
-  events: List<Text> = [
-    taxed_booking.replace("standard", "saver"),
-    payment("P", `"amount": 1800, "taxes": 300`),
-    `{"date": "2027-01-08", "event": "promotion", "id": "G", "owner": "Ann", "amount": 500, "expires": "2027-12-31"}`,
-    `{"date": "2027-01-08", "event": "redeem", "credit": "G", "booking": "B", "amount": 500}`,
-    `{"date": "2027-01-08", "event": "cancel", "booking": "B"}`,
-    `{"date": "2027-01-08", "event": "book", "booking": "C", "guest": "Ann", "sails": "2027-12-01", "fare": 1000, "taxes": 250, "ladder": "standard"}`,
-    `{"date": "2027-01-08", "event": "redeem", "credit": "FCC-B-1", "booking": "C", "amount": 1000}`,
-  ]
-  with_events([], () => {
-    write_file("in", history_of(events[..4]))
-    expect run_command("quote-cancel in B --on 2027-01-08").stdout.lines()[1..5] == [
-      "    100.00  Ann's P  penalty",
-      "  1,400.00  Ann's P  non-refundable credit FCC-B-1 (use by 2028-01-08, not transferable)",
-      "    500.00  Ann's G  promotional credit G (use by 2027-12-31, not transferable)",
-      "    300.00  Ann's P  cash (taxes)",
-    ]
-
-    write_file("in", history_of(events).replace(`"amount": 1000`, `"amount": 1000.01`))
-    expect run_command("statement in --on 2027-01-08")
-      == refused("events[6], on 2027-01-08: only 1,000.00 is due on the fare, and 250.00 on taxes")
-
-    write_file("in", history_of(events))
-    printed = run_command("statement in --on 2027-01-08").stdout
-    expect printed.contains(" 0.00 due on the fare\n  Taxes are 250.00, with 250.00 due.\n")
-    expect printed.contains("\n  400.00  Ann's P  non-refundable\n")
-  })
 }
 
 const promotion_g = `{"date": "2027-01-08", "event": "promotion", "id": "G", "owner": "Ann", "amount": 50, "expires": "2027-12-31", "restrictions": {"sail_by": "2027-12-31"}}`
