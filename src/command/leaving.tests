@@ -175,3 +175,22 @@ test "a quote warns when the penalty needs a promotion that's left behind" with 
     "For paid money the penalty is 2,000.00, since what promotions covered doesn't count.",
   ]
 }
+
+test "a penalty can need both a promotion that's left behind and another's surplus" with scenarios {
+  history = History([
+    book(),
+    promotion("G", 300, expires: "2027-12-31", sail_by: "2027-12-31"),
+    promotion("H", 400, expires: "2028-06-30"),
+    redeem("G", 300),
+    redeem("H", 400),
+    pay("P", 200, payer: "Ben"),
+  ])
+  expect run(history, "{moving_to_2028} --fare 500 --on 2027-07-03").stdout.lines()[..6] == [
+    "Moving B to the 2028-03-01 sailing on 2027-07-03 returns nothing.",
+    "  300.00  Ann's G  penalty",
+    "  100.00  Ann's H  penalty",
+    "A penalty of 600.00 travels with it.",
+    "For paid money the penalty is 1,000.00, since what promotions covered doesn't count.",
+    "Canceling right after would return nothing.",
+  ]
+}

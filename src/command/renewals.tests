@@ -207,3 +207,22 @@ test "a quote to move has a line for each credit that would be renewed, and no o
     "After this move, canceling gets worse from 2028-07-01.",
   ]
 }
+
+test "the renewals that a move gives up are in order of their names as text" with scenarios {
+  history = History([
+    book(),
+    promotion("G2", 200, expires: "2027-06-30"),
+    promotion("G10", 100, expires: "2027-12-31"),
+    redeem("G2", 200),
+    redeem("G10", 100),
+    pay("P", 1700),
+    line_cancel(on: "2027-03-02"),
+  ])
+  expect run(history, "quote-move B 2027-10-01 --on 2027-03-03").stdout.lines()[..5] == [
+    "Moving B to the 2027-10-01 sailing on 2027-03-03 returns nothing.",
+    "Moving doesn't renew 100.00 from credit G10 (use by 2027-12-31). Canceling instead would renew it until 2028-03-03.",
+    "Moving doesn't renew 200.00 from credit G2 (use by 2027-06-30). Canceling instead would renew it until 2028-03-03.",
+    "Canceling right after would return 1,700.00 in cash and 300.00 in credit.",
+    "After this move, canceling gets worse from 2027-07-01.",
+  ]
+}
