@@ -14,7 +14,7 @@ import ./money { Amount, Money, PositiveAmount }
 import ./names { Name }
 import ./receipt { Line, Outcome, Receipt, paid_penalties, penalties }
 import ./refusal { Refusal }
-import ./settlement { Share, Stake }
+import ./settlement { Dues, Share, Stake, held, total_charged, total_returned }
 
 pub type Account {
   ladders: Map<Name, Ladder>,

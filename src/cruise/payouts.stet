@@ -155,60 +155,42 @@ fn Account.release(edit self, day: Date, id: Name, next: Trip?, as_credit: Bool)
   booking = @bookings[id]
   if booking.is_credit_only(day) { @lock(day, id) }
 
-  stakes = @stakes(id, next)
-  spec barred = (old self).barred_from(next)
-  spec left = (old @ledger).held(:booking(id), barred)
-  prove @barred_from(next) == barred
-
-  fare: Amount = next?.fare else 0
-  charge = max(booking.penalty(day) - fare, 0)
-  paid_charge = max(booking.penalty_on_paid(day) - fare, 0)
-
-  // A cancellation bills nothing beyond the booking's money. So a promotion that's left behind has
-  // to pay what the rest can't cover, or moving and then canceling would erase that much.
-  others = stakes.sum(stake => if stake.is_left_behind { 0 } else { stake.holding.amount })
-  prove others == (old @ledger).held(:booking(id), :everything) - left
-  prove others >= (old @ledger).held(:booking(id), :paid_only) by {
-    sum_le(
-      stakes,
-      stake => if stake.is_paid() { stake.holding.amount.units } else { 0 },
-      stake => if stake.is_left_behind { 0 } else { stake.holding.amount.units },
-    )
-  }
-
-  uncovered = max(booking.penalty(day) - others, 0)
-  shares = settlement.divide(stakes, fare, charge, paid_charge, uncovered)
-  prove leaving(shares, id, :everything)
-    == shares.sum(share => share.charged) + shares.sum(share => share.returned)
-  prove leaving(shares, id, :paid_only)
-    == shares.sum(share => if share.stake.is_paid() { share.charged } else { 0 })
-      + shares.sum(share => if share.stake.is_paid() { share.returned } else { 0 })
-
-  prove leaving(shares, id, :everything) == max(others - fare, 0) + left
-  prove leaving(shares, id, barred) == left by {
-    prove every share in shares {
-      share.stake.is_left_behind == share.stake.holding.position.counts(:booking(id), barred)
-    }
-
-    prove leaving(shares, id, barred) == shares.sum(share => if share.stake.is_left_behind {
-      share.charged + share.returned
-    } else {
-      0
-    })
-  }
-
-  prove leaving(shares, id, :paid_only)
-    == max((old @ledger).held(:booking(id), :paid_only) - fare, 0)
-
+  shares = @shares(day, id, next)
   lines = @receipt_lines(day, id, shares, as_credit)
   @post(day, id, lines)
-  prove if next is some(trip) { @promotions_allow(id, trip) } by {
-    none_barred(self, old self, id, next)
-  }
-
+  proof none_barred(self, old self, id, next)
   Receipt { lines }
 }
 
+// Says how much of each amount on a booking is kept, charged and returned.
+fn Account.shares(self, day: Date, id: Name, next: Trip?) -> List<Share> {
+  proved require @bookings.has(id)
+
+  claim every share in result {
+    @is_on(id, share.stake.holding) and @is_origin_of(share.stake)
+  }
+
+  claim every share in result { share.charged <= @bookings[id].penalty_on_paid(day) }
+  claim @is_settled_by(day, id, next, result)
+  claim total_charged(result, :paid)
+    <= total_charged(result, :all)
+    <= max(@bookings[id].penalty(day), total_charged(result, :paid))
+
+  booking = @bookings[id]
+  stakes = @stakes(id, next)
+  dues = Dues {
+    fare: next?.fare else 0,
+    penalty: booking.penalty(day),
+    penalty_on_paid: booking.penalty_on_paid(day),
+  }
+
+  shares = settlement.divide(stakes, dues)
+  proof settlement.paid_money_is_eligible(stakes)
+  proof sum_what_leaves(shares, id, @barred_from(next))
+  shares
+}
+
+// Lists a booking's fare money, and marks the promotions that don't allow its next trip.
 fn Account.stakes(self, id: Name, next: Trip?) -> List<Stake> {
   spec barred = @barred_from(next)
 
@@ -218,11 +200,9 @@ fn Account.stakes(self, id: Name, next: Trip?) -> List<Stake> {
       and not (stake.is_left_behind and stake.is_paid())
   }
 
-  claim result.sum(stake => if stake.is_paid() { stake.holding.amount } else { 0 })
-    == @ledger.held(:booking(id), :paid_only)
-  claim result.sum(stake => if stake.is_left_behind { stake.holding.amount } else { 0 })
-    == @ledger.held(:booking(id), barred)
-  claim result.sum(stake => if stake.is_left_behind { 0 } else { stake.holding.amount })
+  claim held(result, :paid) == @ledger.held(:booking(id), :paid_only)
+  claim held(result, :left_behind) == @ledger.held(:booking(id), barred)
+  claim held(result, :eligible)
     == @ledger.held(:booking(id), :everything) - @ledger.held(:booking(id), barred)
 
   @ledger.holdings(:booking(id)).map(holding => {
@@ -253,10 +233,8 @@ fn Account.receipt_lines(
   claim identical(self, Account { ..old self, credits: @credits })
   claim every line in result { @can_post(id, line) }
   claim every line in result { (old self).honors_terms(day, id, line) }
-  claim penalties(result) == shares.sum(share => share.charged)
-  claim paid_penalties(result)
-    == shares.sum(share => if share.stake.is_paid() { share.charged } else { 0 })
-
+  claim penalties(result) == total_charged(shares, :all)
+  claim paid_penalties(result) == total_charged(shares, :paid)
   claim every counted: Counted { taken(result, id, counted) == leaving(shares, id, counted) }
 
   var lines = List<Line>(), issued = List<Credit>()
@@ -269,9 +247,8 @@ fn Account.receipt_lines(
       taken(lines, id, counted) == leaving(shares[..at], id, counted)
     }
 
-    invariant penalties(lines) == shares[..at].sum(each => each.charged)
-    invariant paid_penalties(lines)
-      == shares[..at].sum(each => if each.stake.is_paid() { each.charged } else { 0 })
+    invariant penalties(lines) == total_charged(shares[..at], :all)
+    invariant paid_penalties(lines) == total_charged(shares[..at], :paid)
 
     whole = share.stake.holding
     if share.charged > 0 {

@@ -263,6 +263,33 @@ spec fn leaving(shares: [Share], id: Name, counted: Counted) -> Money {
   })
 }
 
+// The shares charge what they should, and take off the booking all that it doesn't keep.
+spec fn Account.is_settled_by(self, day: Date, id: Name, next: Trip?, shares: [Share]) -> Bool {
+  (place, barred) = (Place.booking(id), @barred_from(next))
+  total_charged(shares, :all) == @charge(day, id, next, :everything)
+    and total_charged(shares, :paid) == @charge(day, id, next, :paid_only)
+    and leaving(shares, id, :everything)
+      == @ledger.held(place, :everything) - @kept(id, next, :everything)
+    and leaving(shares, id, :paid_only)
+      == @ledger.held(place, :paid_only) - @kept(id, next, :paid_only)
+    and leaving(shares, id, barred) == @ledger.held(place, barred)
+}
+
+// Matches the ledger's ways of counting money with the groups of stakes.
+proof fn sum_what_leaves(shares: [Share], id: Name, barred: Counted) {
+  require every share in shares {
+    share.stake.holding.position.place == :booking(id)
+      and share.stake.is_left_behind == share.stake.holding.position.counts(:booking(id), barred)
+  }
+
+  claim leaving(shares, id, :everything)
+    == total_charged(shares, :all) + total_returned(shares, :all)
+  claim leaving(shares, id, :paid_only)
+    == total_charged(shares, :paid) + total_returned(shares, :paid)
+  claim leaving(shares, id, barred)
+    == total_charged(shares, :left_behind) + total_returned(shares, :left_behind)
+}
+
 spec fn Account.promotions_allow(self, id: Name, trip: Trip) -> Bool {
   every _, each in @ledger.funds {
     every position, _ in each.balances {

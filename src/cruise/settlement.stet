@@ -1,10 +1,12 @@
 // The rules for money that leaves a booking: which money goes, and in what form.
+part settlement_terms
+
 import time { Date }
 import ./booking { Booking }
 import ./credit { Credit, Restrictions }
 import ./fund { Kind }
 import ./ledger { Holding }
-import ./money { Amount }
+import ./money { Amount, Money }
 
 // A credit that would last past the end of the calendar lasts until this day.
 const end_of_calendar = Date { year: 9999, month: 12, day: 31 }
@@ -15,6 +17,9 @@ pub data Stake {
   origin: Credit?,
   is_left_behind: Bool = false,  // It's a promotion that doesn't allow the booking's next trip.
 }
+
+// What a booking's money is divided against. A cancellation has no next trip, so its `fare` is 0.
+pub data Dues { fare: Amount, penalty: Amount, penalty_on_paid: Amount }
 
 pub data Share { stake: Stake, kept: Amount, charged: Amount, returned: Amount }
 pub type Form = cash | same_credit(Credit) | new_credit(expires: Date, restrictions: Restrictions)
@@ -29,8 +34,6 @@ table turn(kind: Kind) -> Int {
 
 fn Stake.kind(self) -> Kind { @holding.position.kind }
 
-pub spec fn Stake.is_paid(self) -> Bool { @kind() != :promotional }
-
 // Within a turn, what has to be used soonest goes first, and then what reached the booking first.
 fn in_turn(stakes: [Stake]) -> List<Stake> {
   claim is_permutation(result, stakes)
@@ -39,92 +42,71 @@ fn in_turn(stakes: [Stake]) -> List<Stake> {
   stakes.sorted_by(stake => (turn(stake.kind()), stake.origin?.last_day() else end_of_calendar))
 }
 
-// Keeps up to `keep` on the booking, takes a penalty, and returns the rest. The penalty is up to
-// `paid_charge` of paid money, and if that comes to less than `charge`, promotions make it up.
-// What's left behind has no part in that. None of it is kept, and it pays up to `uncovered`.
-pub fn divide(
-  stakes: [Stake],
-  keep: Amount,
-  charge: Amount,
-  paid_charge: Amount,
-  uncovered: Amount = 0,
-) -> List<Share> {
-  proved require charge <= paid_charge
+// Splits each stake into what's kept for the next fare, what's charged, and what's returned.
+pub fn divide(stakes: [Stake], dues: Dues) -> List<Share> {
+  proved require dues.penalty <= dues.penalty_on_paid
   proved require every stake in stakes { not (stake.is_left_behind and stake.is_paid()) }
-
-  spec held = stakes.sum(stake => if stake.is_left_behind { 0 } else { stake.holding.amount })
-  spec left = stakes.sum(stake => if stake.is_left_behind { stake.holding.amount } else { 0 })
-  spec paid = stakes.sum(stake => if stake.is_paid() { stake.holding.amount } else { 0 })
-  spec from_paid = min(paid_charge, max(paid - keep, 0))
-  spec penalty = max(from_paid, min(charge, held - keep))
 
   claim every share in result { stakes.has(share.stake) }
   claim every share in result {
     share.kept + share.charged + share.returned == share.stake.holding.amount
   }
 
-  claim every share in result { share.charged <= max(paid_charge, uncovered) }
-  claim result.sum(share => share.kept) == min(keep, held)
-  claim result.sum(share => share.charged) == penalty + min(uncovered, left)
-  claim result.sum(share => share.returned)
-    == max(held - keep - penalty, 0) + max(left - uncovered, 0)
-  claim result.sum(share => if share.stake.is_left_behind {
-    share.charged + share.returned
-  } else {
-    0
-  }) == left
-
-  // Promotions make no difference to how much paid money is charged, or comes back.
-  claim result.sum(share => if share.stake.is_paid() { share.charged } else { 0 }) == from_paid
-  claim result.sum(share => if share.stake.is_paid() { share.returned } else { 0 })
-    == max(paid - keep - paid_charge, 0)
+  claim every share in result { share.charged <= dues.penalty_on_paid }
+  claim is_divided(stakes, dues, result)
 
   ordered = in_turn(stakes)
-  var shares = List<Share>(), to_keep = keep, taken: Amount = 0, to_cover = uncovered
+  var shares = List<Share>(), needs = Needs(stakes, dues)
+  spec at_first = needs
   for at, stake in ordered {
-    spec seen = ordered[..at].sum(each => if each.is_left_behind { 0 } else { each.holding.amount })
-    spec left_seen =
-      ordered[..at].sum(each => if each.is_left_behind { each.holding.amount } else { 0 })
-    spec paid_seen = ordered[..at].sum(each => if each.is_paid() { each.holding.amount } else { 0 })
-    spec paid_taken = min(paid_charge, max(paid_seen - keep, 0))
-
-    invariant seen >= 0 and to_keep == max(keep - seen, 0)
-    invariant left_seen >= 0 and to_cover == max(uncovered - left_seen, 0)
-    invariant taken <= max(seen - keep, 0)
-    invariant taken == max(paid_taken, min(charge, seen - keep))
-    invariant shares.sum(share => share.kept) == keep - to_keep
-    invariant shares.sum(share => share.charged) == taken + uncovered - to_cover
-    invariant shares.sum(share => share.returned)
-      == seen + left_seen - (keep - to_keep) - taken - (uncovered - to_cover)
-    invariant shares.sum(share => if share.stake.is_left_behind {
-      share.charged + share.returned
-    } else {
-      0
-    }) == left_seen
-
-    invariant if at == 0 or ordered[at - 1].is_paid() { paid_seen == seen }
-    invariant shares.sum(share => if share.stake.is_paid() { share.charged } else { 0 })
-      == paid_taken
-    invariant shares.sum(share => if share.stake.is_paid() { share.returned } else { 0 })
-      == max(paid_seen - keep - paid_charge, 0)
-
-    amount = stake.holding.amount
-    if stake.is_left_behind {
-      covered = min(amount, to_cover)
-      shares.push(Share { stake, kept: 0, charged: covered, returned: amount - covered })
-      to_cover -= covered
-      continue
+    invariant has_shared_out(ordered[..at], at_first, shares, needs)
+    invariant if at == 0 or ordered[at - 1].is_paid() {
+      held(ordered[..at], :paid) == held(ordered[..at], :eligible)
     }
 
-    kept = min(amount, to_keep)
-    limit = if stake.holding.is_paid() { paid_charge } else { charge }
-    charged = min(amount - kept, max(limit - taken, 0))
-    shares.push(Share { stake, kept, charged, returned: amount - kept - charged })
-    to_keep -= kept
-    taken += charged
+    shares.push(needs.draw_on(stake))
   }
 
   shares
+}
+
+// What a booking's money has yet to pay for, while it's being divided.
+data Needs {
+  fare: Amount,
+  // The part of the penalty that doesn't fit in the fare, and so can't travel. Paid money may owe
+  // more of it than promotions do, and what either pays counts for both.
+  charge: Amount,
+  charge_on_paid: Amount,
+  // The part of the penalty that only a promotion which is left behind can cover. A cancellation
+  // bills nothing beyond a booking's money, so moving and then canceling would otherwise erase it.
+  uncovered: Amount,
+}
+
+fn Needs.new(stakes: [Stake], dues: Dues) -> Needs {
+  eligible = stakes.sum(stake => if stake.is_left_behind { 0 } else { stake.holding.amount })
+  Needs {
+    fare: dues.fare,
+    charge: max(dues.penalty - dues.fare, 0),
+    charge_on_paid: max(dues.penalty_on_paid - dues.fare, 0),
+    uncovered: max(dues.penalty - eligible, 0),
+  }
+}
+
+// Takes what's needed from a stake, for the fare and then for the penalty, and returns the rest.
+fn Needs.draw_on(edit self, stake: Stake) -> Share {
+  amount = stake.holding.amount
+  if stake.is_left_behind {
+    covered = min(amount, @uncovered)
+    @uncovered -= covered
+    return Share { stake, kept: 0, charged: covered, returned: amount - covered }
+  }
+
+  kept = min(amount, @fare)
+  charged = min(amount - kept, if stake.holding.is_paid() { @charge_on_paid } else { @charge })
+  @fare -= kept
+  @charge = max(@charge - charged, 0)
+  @charge_on_paid -= charged
+  Share { stake, kept, charged, returned: amount - kept - charged }
 }
 
 // The day on which a new credit from this booking would expire.

@@ -25,7 +25,8 @@ test "money that expires soonest is used first, and promotions last" {
   cash = hundred(:refundable)
   late = hundred(:non_refundable, credit_until(20))
   soon = hundred(:non_refundable, credit_until(10))
-  expect divide([gift, cash, late, soon], 130, 90, 90) == [
+  dues = Dues { fare: 130, penalty: 220, penalty_on_paid: 220 }
+  expect divide([gift, cash, late, soon], dues) == [
     Share { stake: soon, kept: 100, charged: 0, returned: 0 },
     Share { stake: late, kept: 30, charged: 70, returned: 0 },
     Share { stake: cash, kept: 0, charged: 20, returned: 80 },
