@@ -127,6 +127,26 @@ pub fn booked(events: [Event]) -> Account {
   account
 }
 
+// Makes up a promotion whose owner and terms often match another's.
+pub fn random_promotion(edit rng: random.Rng, id: Name, today: Int) -> Event {
+  lists: List<List<Name>?> = [
+    none,
+    none,
+    ["standard"],
+    ["standard", "saver"],
+    ["saver", "standard"],
+  ]
+  restrictions = Restrictions {
+    transferable: rng.chance(0.7),
+    sail_by: if rng.chance(0.5) { day(today + 50 + rng.below(3) * 200) } else { none },
+    ladders: lists[rng.below(lists.size)],
+  }
+
+  owner: Name = if rng.chance(0.8) { "Ann" } else { "Bo" }
+  expires = day(today + rng.below(3) * 200)
+  :promotion(event.Promotion { id, owner, amount: 200, expires, restrictions })
+}
+
 // Makes up an event that the account is likely to accept.
 pub fn random_event(edit rng: random.Rng, account: Account, today: Int) -> Event {
   person = rng.choice(["Ann", "Ann", "Bo"]) else panic("there are people")

@@ -4,13 +4,13 @@ import ./account { Account }
 import ./credit { Restrictions }
 import ./event { Event, Move }
 import ./fixtures {
-  book, random_ladders, booked, cancel, day, line_cancel, move, pay, promotion, redeem, swap_guest,
+  book, booked, cancel, day, line_cancel, move, pay, promotion, random_ladders, random_promotion,
+  redeem, swap_guest,
 }
-import ./model { Model }
 import ./money { Amount, PositiveAmount }
 import ./names { Name }
+import ./pair { Pair }
 import ./receipt { Receipt, Totals }
-import ./renewals { Pair, random_promotion }
 
 // Ann puts promotion G on B1, and then these events happen. G is for standard fares through
 // day 200.
@@ -111,8 +111,7 @@ fn check_move(before: Account, today: Int, request: Move) {
 // A random history seldom leaves several promotions behind, or one that the penalty needs.
 test "moves that leave promotions behind match the model, and never beat canceling" (seed: u32) {
   var rng = random.new(seed), today = 0
-  ladders = random_ladders(edit rng)
-  var pair = Pair { real: Account(ladders), plain: Model(ladders) }
+  var pair = Pair(random_ladders(edit rng))
   pair.apply(today, book("B", 50, fare: 1500))
   for round in 0..5 {
     if rng.chance(0.6) { pair.apply(today, pay("P{round}", "B", 150)) }

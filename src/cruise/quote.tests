@@ -9,6 +9,7 @@ import ./ladder { Ladder, Step }
 import ./ledger { Holding }
 import ./model { Berth, Model }
 import ./money { Money }
+import ./pair { Pair }
 import ./receipt { Line }
 
 const canceling: Request = :cancel(Cancel { booking: "B1" })
@@ -194,16 +195,6 @@ fn waiting_hurts(earlier: Trial, later: Trial) -> Bool {
   now.status == :active and (now.owed > was.owed or now.owed_by_paid > was.owed_by_paid)
 }
 
-// An account and a model that have had the same history.
-data Pair { held: Account, plain: Model }
-
-fn Pair.new(ladders: [Ladder]) -> Pair { Pair { held: Account(ladders), plain: Model(ladders) } }
-
-fn Pair.apply(edit self, number: Int, next: Event) {
-  _ = @held.apply(day(number), next) catch _ { return }
-  _ = @plain.apply(day(number), next)
-}
-
 // Tries a request on every day after its first trial. Returns each trial that's worse than the day
 // before, and the last day on which the request is allowed.
 fn try_each_day(plain: Model, first: Trial, id: Name, tried: Event) -> (List<Trial>, Date?) {
@@ -284,13 +275,13 @@ fn Pair.check_quote(self, request: Request) {
   }
 
   first = try_on(@plain, day(40), id, tried) else {
-    expect Quote(@held, day(40), request) fails _
+    expect Quote(@real, day(40), request) fails _
     return
   }
 
   (worse, last_day) = try_each_day(@plain, first, id, tried)
   expected = [first] + worse
-  quote = Quote(@held, day(40), request)
+  quote = Quote(@real, day(40), request)
   offers = [quote.today] + quote.worse
   expect quote.last_day == last_day
   expect offers.map(offer => offer.day) == expected.map(trial => trial.day)
@@ -302,7 +293,7 @@ fn Pair.check_quote(self, request: Request) {
     }
   }
 
-  check_lasts(@held, request, quote)
+  check_lasts(@real, request, quote)
   if quote.aftermath is some(after) {
     check_aftermath(first.after, id, after)
     expect after.forgone_renewals == forgone_in_model(@plain, first.after, id)
@@ -331,7 +322,7 @@ test "a quote names the day on which more of what's kept is no longer refundable
   // The move keeps P2 and charges P1, until P1 is locked and they change places.
   moving: Request = :move(Move { booking: "B1", sails: day(200), fare: 500 })
   pair.check_quote(moving)
-  expect Quote(pair.held, day(40), moving).worse.map(offer => (offer.day, offer.locked))
+  expect Quote(pair.real, day(40), moving).worse.map(offer => (offer.day, offer.locked))
     == [(day(110), 500)]
 }
 
@@ -344,10 +335,10 @@ test "a quote finds the same days as trying every one" (seed: u32, is_move: Bool
   }
 
   for number in 0..40 {
-    pair.apply(number, random_event(edit rng, pair.held, number))
+    pair.apply(number, random_event(edit rng, pair.real, number))
   }
 
-  held = pair.held
+  held = pair.real
   id = held.bookings.keys().max_by(name => held.ledger.holdings(:booking(name)).size)
     else panic("the first event is a booking")
   moved = Move {

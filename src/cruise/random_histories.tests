@@ -7,8 +7,8 @@ import ./fixtures {
   booked, cancel, careless_event, day, pay, random_event, random_ladders, saver, standard,
 }
 import ./ladder { Ladder }
-import ./model { Model }
 import ./money { Money }
+import ./pair { Pair }
 import ./receipt { Receipt, Totals }
 
 data Change { on: Date, event: Event, totals: Totals, before: Account, after: Account }
@@ -107,27 +107,15 @@ test "every refusal, receipt, credit and balance matches a plain model" (seed: u
     [standard(), saver()]
   }
 
-  var real = Account(ladders), plain = Model(ladders), today = 0
+  var pair = Pair(ladders), today = 0
   for _ in 0..120 {
     today += if rng.below(30) == 0 { -1 } else { rng.below(2) * rng.below(15) }
     next = if rng.below(6) == 0 {
-      careless_event(edit rng, real, today)
+      careless_event(edit rng, pair.real, today)
     } else {
-      random_event(edit rng, real, today)
+      random_event(edit rng, pair.real, today)
     }
 
-    refusals = plain.refusals(day(today), next)
-    given = real.apply(day(today), next) catch reason {
-      expect refusals.has(reason)
-      continue
-    }
-
-    expect refusals == []
-    expect given.lines == plain.apply(day(today), next)
-    expect real.credits == plain.credits
-    for id, berth in plain.berths { expect real.booking(id).taxes == berth.taxes }
-    for lot in plain.lots {
-      expect real.ledger.funds[lot.source].balance(lot.position) == lot.amount
-    }
+    pair.apply(today, next)
   }
 }

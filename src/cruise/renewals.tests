@@ -1,13 +1,13 @@
 // Checks the promotions that are renewed when money leaves a trip which the line canceled.
 import random
-import ./account { Account }
 import ./credit { Credit, Restrictions }
 import ./event { Event }
 import ./fixtures {
-  book, booked, cancel, cash_out, day, line_cancel, move, pay, promotion, random_ladders, redeem,
+  book, booked, cancel, cash_out, day, line_cancel, move, pay, promotion, random_ladders,
+  random_promotion, redeem,
 }
-import ./model { Model }
 import ./names { Name }
+import ./pair { Pair }
 
 // Ann puts 100 of each promotion on B1, and cancels after the line does. The new date is day 365.
 fn renewed(gifts: [Event]) -> List<Credit> {
@@ -56,48 +56,12 @@ test "promotions share a credit just when they end up with the same owner and te
   expect renewed([promotion("G", 100, 10, terms), other]).size == count
 }
 
-pub fn random_promotion(edit rng: random.Rng, id: Name, today: Int) -> Event {
-  lists: List<List<Name>?> = [
-    none,
-    none,
-    ["standard"],
-    ["standard", "saver"],
-    ["saver", "standard"],
-  ]
-  restrictions = Restrictions {
-    transferable: rng.chance(0.7),
-    sail_by: if rng.chance(0.5) { day(today + 50 + rng.below(3) * 200) } else { none },
-    ladders: lists[rng.below(lists.size)],
-  }
-
-  owner: Name = if rng.chance(0.8) { "Ann" } else { "Bo" }
-  expires = day(today + rng.below(3) * 200)
-  :promotion(event.Promotion { id, owner, amount: 200, expires, restrictions })
-}
-
-pub data Pair { real: Account, plain: Model }
-
-// Applies an event to both, unless the model refuses it.
-pub fn Pair.apply(edit self, today: Int, next: Event) {
-  if not @plain.refusals(day(today), next).is_empty() {
-    expect @real.apply(day(today), next) fails _
-    return
-  }
-
-  expect @real.apply(day(today), next).lines == @plain.apply(day(today), next)
-  expect @real.credits == @plain.credits
-  for lot in @plain.lots {
-    expect @real.ledger.funds[lot.source].balance(lot.position) == lot.amount
-  }
-}
-
 // A random history seldom renews several promotions, or one twice, so this test nearly always does.
 test "promotions that are renewed again and again match the model, and stay out of cash" (
   seed: u32,
 ) {
   var rng = random.new(seed), today = 0
-  ladders = random_ladders(edit rng)
-  var pair = Pair { real: Account(ladders), plain: Model(ladders) }
+  var pair = Pair(random_ladders(edit rng))
   for round in 0..4 {
     id: Name = "B{round}"
     pair.apply(today, book(id, today + 50, fare: 5000))
