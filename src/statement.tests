@@ -1,18 +1,19 @@
 // Checks what a statement prints against what the library answers, in made-up histories.
 import random
-import ./cruise/fixtures { random_event, random_ladders }
+import ./cruise/changes { random_changes }
+import ./cruise/fixtures { random_ladders }
 
-// Visits a history on the day of each event, and on a later day, when some trips have sailed.
-fn for_each_day<E>(seed: u32, visit: fn(Account, Date) fails E) {
-  var rng = random.new(seed), account = Account(random_ladders(edit rng)), today = 0
-  for _ in 0..40 {
-    today += rng.below(3) * rng.below(10)
-    _ = account.apply(fixtures.day(today), random_event(edit rng, account, today)) catch _ {
-      continue
-    }
-
-    for number in [today, today + rng.below(200)] { visit(account, fixtures.day(number)) }
+// Returns an account as it stood after each event, to be asked on that day and on a later one, when
+// some trips have sailed.
+fn occasions(seed: u32) -> List<(Account, Date)> {
+  var rng = random.new(seed), found = List<(Account, Date)>()
+  start = Account(random_ladders(edit rng))
+  for change in random_changes(edit rng, start, tries: 40) {
+    later = Date.from_day_number(change.on.day_number() + rng.below(200))
+    found += [(change.after, change.on), (change.after, later)]
   }
+
+  found
 }
 
 // Returns the words of each row that's marked as refundable, up to that mark.
@@ -24,7 +25,7 @@ fn marked_refundable(printed: [Text]) -> List<Text> {
 }
 
 test "the library calls just the money refundable that the statement does" (seed: u32) {
-  for_each_day(seed, (account, day) => {
+  for (account, day) in occasions(seed) {
     var places = List<Place>()
     for id, _ in account.bookings { places += [:booking(id), :taxes(id), :penalty(id)] }
     for id, _ in account.credits { places.push(:credit(id)) }
@@ -34,7 +35,7 @@ test "the library calls just the money refundable that the statement does" (seed
       .flat_map(place => account.refundable(day, place))
       .map(holding => "{money.format(holding.amount)} {holding.owner}'s {holding.source}")
     expect listed == marked_refundable(lines(account, day))
-  })
+  }
 }
 
 // Returns the amount that comes before the word "due" in a line, if there is one.
@@ -45,7 +46,7 @@ fn shown_due(line: Str) -> Text {
 }
 
 test "a statement shows just what the library says is due" (seed: u32) {
-  for_each_day(seed, (account, day) => {
+  for (account, day) in occasions(seed) {
     printed = lines(account, day)
     for id, booking in account.bookings {
       at = printed.find_where(line => line.starts_with("Booking {id} ")) else panic("it's listed")
@@ -53,5 +54,5 @@ test "a statement shows just what the library says is due" (seed: u32) {
       for_taxes = if booking.taxes > 0 { shown_due(printed[at + 1]) } else { money.format(0) }
       expect for_taxes == money.format(account.taxes_due(id))
     }
-  })
+  }
 }

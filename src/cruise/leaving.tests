@@ -1,6 +1,7 @@
 // Checks the moves that leave a promotion behind.
 import random
 import ./account { Account }
+import ./changes { check_never_beats_canceling }
 import ./credit { Restrictions }
 import ./event { Event, Move }
 import ./fixtures {
@@ -84,9 +85,9 @@ test "a move that's refused for another reason leaves the promotion on the booki
   expect account == promoted(50, [])
 }
 
-// Checks a move that has the option against canceling, and against the same move without it.
+// Checks a move that has the option against its credits' terms, and the same move without it.
 fn check_move(before: Account, today: Int, request: Move) {
-  var moved = copy before, strict = copy before, canceled = copy before
+  var moved = copy before, strict = copy before
   given = moved.apply(day(today), :move(request))
   now = moved.booking("B")
   for holding in moved.ledger.holdings(:booking("B")) {
@@ -100,12 +101,6 @@ fn check_move(before: Account, today: Int, request: Move) {
   }
 
   if same is some(receipt) { expect receipt == given and strict == moved }
-
-  direct = canceled.apply(day(today), cancel("B")).totals()
-  (first, second) = (given.totals(), moved.apply(day(today), cancel("B")).totals())
-  expect first.penalty + second.penalty >= direct.penalty
-  expect first.cash + second.cash <= direct.cash
-  expect first.cash + second.cash + first.credit + second.credit <= direct.cash + direct.credit
 }
 
 // A random history seldom leaves several promotions behind, or one that the penalty needs.
@@ -132,6 +127,7 @@ test "moves that leave promotions behind match the model, and never beat canceli
     }
 
     check_move(pair.real, today, request)
+    check_never_beats_canceling(pair.real, day(today), request)
     pair.apply(today, :move(request))
   }
 }

@@ -1,31 +1,21 @@
 // Checks the rules after every event of many made-up histories.
 import random
-import time { Date }
-import ./account { Account }
-import ./event { Event }
+import ./changes { Change, check_never_beats_canceling, random_changes }
 import ./fixtures {
-  booked, cancel, careless_event, day, pay, random_event, random_ladders, saver, standard,
+  booked, cancel, careless_event, pay, random_event, random_ladders, saver, standard,
 }
 import ./ladder { Ladder }
 import ./money { Money }
 import ./pair { Pair }
-import ./receipt { Receipt, Totals }
+import ./receipt { Receipt }
 
-data Change { on: Date, event: Event, totals: Totals, before: Account, after: Account }
-
-fn for_each_change<E>(seed: u32, visit: fn(Change) fails E) {
-  var rng = random.new(seed), current = booked([]), today = 0
-  for _ in 0..60 {
-    today += rng.below(3) * rng.below(10)
-    next = random_event(edit rng, current, today)
-    before = current
-    totals = current.apply(day(today), next).totals() catch _ { continue }
-    visit(Change { on: day(today), event: next, totals, before, after: current })
-  }
+fn history(seed: u32) -> List<Change> {
+  var rng = random.new(seed)
+  random_changes(edit rng, booked([]), tries: 60)
 }
 
 test "money is only ever where it's allowed to be" (seed: u32) {
-  for_each_change(seed, change => {
+  for change in history(seed) {
     now = change.after
     for id, booking in now.bookings {
       room: Money = if booking.status == :canceled { 0 } else { booking.trip.fare }
@@ -43,21 +33,21 @@ test "money is only ever where it's allowed to be" (seed: u32) {
         }
       }
     }
-  })
+  }
 }
 
 test "a receipt shows every refund and penalty" (seed: u32) {
   var cash: Money = 0, penalties: Money = 0
-  for_each_change(seed, change => {
+  for change in history(seed) {
     cash += change.totals.cash
     penalties += change.totals.penalty
     expect change.after.ledger.balance(:refund) == cash
     expect change.after.bookings.values().sum(booking => booking.charged) == penalties
-  })
+  }
 }
 
 test "nobody is billed for more than the booking would take, or for less" (seed: u32) {
-  for_each_change(seed, change => {
+  for change in history(seed) {
     for id, booking in change.after.bookings {
       if booking.status == :active and booking.trip.sails < change.on { continue }
 
@@ -70,11 +60,11 @@ test "nobody is billed for more than the booking would take, or for less" (seed:
       expect billed.apply(change.on, pay("MORE", id, 0.01)) fails _
       expect billed.apply(change.on, pay("MORE", id, 0.01, taxes: 0.01)) fails _
     }
-  })
+  }
 }
 
 test "canceling returns in cash the money that's called refundable, or charges it" (seed: u32) {
-  for_each_change(seed, change => {
+  for change in history(seed) {
     for id, _ in change.after.bookings {
       var canceled = copy change.after
       promised = canceled.refundable(change.on, :booking(id)).sum(holding => holding.amount)
@@ -83,20 +73,14 @@ test "canceling returns in cash the money that's called refundable, or charges i
       expect honored.all(line => line.outcome is :cash | :penalty)
       expect honored.sum(line => line.holding.amount) == promised
     }
-  })
+  }
 }
 
 test "moving and then canceling never beats canceling" (seed: u32) {
-  for_each_change(seed, change => {
-    :move(request) = change.event else return
-    var unmoved = copy change.before, moved = copy change.after
-    direct = unmoved.apply(change.on, cancel(request.booking)).totals()
-    (first, second) = (change.totals, moved.apply(change.on, cancel(request.booking)).totals())
-
-    expect first.penalty + second.penalty >= direct.penalty
-    expect first.cash + second.cash <= direct.cash
-    expect first.cash + second.cash + first.credit + second.credit <= direct.cash + direct.credit
-  })
+  for change in history(seed) {
+    :move(request) = change.event else continue
+    check_never_beats_canceling(change.before, change.on, request)
+  }
 }
 
 test "every refusal, receipt, credit and balance matches a plain model" (seed: u32) {
