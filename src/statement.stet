@@ -57,11 +57,22 @@ fn section(account: Account, place: Place, title: Str) -> List<Text> {
 }
 
 fn booking_lines(account: Account, id: Name, booking: Booking, day: Date) -> List<Text> {
+  var out: List<Text> = ["", booking_heading(account, id, booking, day)]
+  if booking.taxes > 0 { out.push(describe_taxes(account, id, booking)) }
+  out += booking.moves.map(describe_move)
+  out += penalty_lines(booking, day)
+
+  fare_rows = account.ledger.holdings(:booking(id)).map(holding => fare_row(holding, booking, day))
+  tax_rows =
+    account.ledger.holdings(:taxes(id)).map(holding => holding_row(holding, kind_name(:tax)))
+  out + columns(fare_rows + tax_rows, [:right])
+}
+
+fn booking_heading(account: Account, id: Name, booking: Booking, day: Date) -> Text {
   trip = booking.trip
   has_sailed = booking.has_sailed(day)
-  has_taxes = booking.taxes > 0
   due = account.amount_due(id)
-  fare_due = "{money.format(due)} due" + if has_taxes { " on the fare" } else { "" }
+  fare_due = "{money.format(due)} due" + if booking.taxes > 0 { " on the fare" } else { "" }
   state: Text = match booking.status {
     :active if has_sailed and due == 0 => "sailed {trip.sails}"
     :active if has_sailed => "sailed {trip.sails}, {fare_due}"
@@ -71,41 +82,7 @@ fn booking_lines(account: Account, id: Name, booking: Booking, day: Date) -> Lis
     :canceled => "canceled"
   }
 
-  var out: List<Text> = [
-    "",
-    "Booking {id} for {booking.guest}, {trip.ladder.name} fare of {money.format(trip.fare)}: {state}",
-  ]
-  if has_taxes { out.push(describe_taxes(account, id, booking)) }
-  out += booking.moves.map(describe_move)
-  if not has_sailed and booking.penalty(day) > 0 {
-    returned = if has_taxes { "any fare money" } else { "anything" }
-    out.push(
-      "  A penalty of {money.format(booking.penalty(day))} comes out before {returned} is returned."
-    )
-  }
-
-  if not has_sailed and booking.penalty_on_paid(day) > booking.penalty(day) {
-    out.push("  {wording.penalty_on_paid(booking.penalty_on_paid(day))}")
-  }
-
-  rows = account.ledger.holdings(:booking(id)).map(holding => {
-    // The ledger only locks money at an event, but the ladder may have got there already.
-    is_locked = holding.position.kind == :refundable and booking.is_credit_only(day)
-    note = if has_sailed {
-      "spent"
-    } else {
-      kind_name(if is_locked { :locked } else { holding.position.kind })
-    }
-
-    holding_row(
-      holding,
-      if holding.position.via is some(origin) { "{note}, from credit {origin}" } else { note },
-    )
-  })
-
-  tax_rows =
-    account.ledger.holdings(:taxes(id)).map(holding => holding_row(holding, kind_name(:tax)))
-  out + columns(rows + tax_rows, [:right])
+  "Booking {id} for {booking.guest}, {trip.ladder.name} fare of {money.format(trip.fare)}: {state}"
 }
 
 fn describe_taxes(account: Account, id: Name, booking: Booking) -> Text {
@@ -122,6 +99,31 @@ fn describe_move(past: PastSailing) -> Text {
   }
 
   "  Moved on {past.left_on} from the {past.sails} sailing, {reason}."
+}
+
+// A penalty isn't charged once the guest has sailed, so it's then left out.
+fn penalty_lines(booking: Booking, day: Date) -> List<Text> {
+  if booking.has_sailed(day) { return [] }
+
+  (penalty, on_paid) = (booking.penalty(day), booking.penalty_on_paid(day))
+  var out = List<Text>()
+  if penalty > 0 {
+    returned = if booking.taxes > 0 { "any fare money" } else { "anything" }
+    out.push("  A penalty of {money.format(penalty)} comes out before {returned} is returned.")
+  }
+
+  if on_paid > penalty { out.push("  {wording.penalty_on_paid(on_paid)}") }
+  out
+}
+
+fn fare_row(holding: Holding, booking: Booking, day: Date) -> List<Text> {
+  var note: Text = match booking.money_state(day, holding.position.kind) {
+    :unspent(kind) => kind_name(kind)
+    :spent => "spent"
+  }
+
+  if holding.position.via is some(origin) { note.add(", from credit {origin}") }
+  holding_row(holding, note)
 }
 
 fn summary(account: Account, day: Date) -> List<Text> {

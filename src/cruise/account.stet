@@ -208,8 +208,7 @@ pub fn Account.refundable(self, day: Date, place: Place) -> List<Holding> {
 
   @check_not_past(day)
   can_refund = match place {
-    :booking(id) => @bookings.get(id) is some(booking)
-      and not (booking.has_sailed(day) or booking.is_credit_only(day))
+    :booking(id) => @bookings.get(id)?.money_state(day, :refundable) is some(:unspent(:refundable))
     :credit(_) => true
     :taxes(_) | :refund | :penalty(_) => false
   }

@@ -1,5 +1,6 @@
 // A booking is one guest's fare and taxes, and the penalty that travels from sailing to sailing.
 import time { Date }
+import ./fund { Kind }
 import ./ladder { Ladder }
 import ./money { Amount, Money, PositiveAmount }
 import ./names { Name }
@@ -12,6 +13,9 @@ pub type Status = active | canceled_by_line | canceled
 
 // A sailing that the booking was moved from, as it stood on that day.
 pub data PastSailing { sails: Date, left_on: Date, status: Status, penalty: Amount }
+
+// What fare money on a booking has become by some day.
+pub type MoneyState = unspent(Kind) | spent
 
 pub type Booking {
   pub readonly guest: Name,
@@ -69,6 +73,13 @@ pub fn Booking.has_sailed(self, day: Date) -> Bool { @status == :active and @tri
 
 pub fn Booking.is_credit_only(self, day: Date) -> Bool {
   @status == :active and @trip.ladder.is_credit_only(time.days_between(day, @trip.sails))
+}
+
+// The ledger only changes money's kind at an event, so the sailing or a credit-only step may have
+// overtaken the kind that it has `recorded`.
+pub fn Booking.money_state(self, day: Date, recorded: Kind) -> MoneyState {
+  if @has_sailed(day) { return :spent }
+  :unspent(if recorded == :refundable and @is_credit_only(day) { :locked } else { recorded })
 }
 
 pub proof fn waiting_never_lowers_a_penalty(booking: Booking, day: Date, later: Date) {
