@@ -58,8 +58,7 @@ fn Restrictions.covers_ladders_of(self, other: Restrictions) -> Bool {
 pub fn Credit.is_left_behind_by(self, trip: Trip) -> Bool {
   claim result == (@is_promotional and not @allows(trip))
 
-  is_too_late = @restrictions.sail_by is some(last) and trip.sails > last
-  @is_promotional and (is_too_late or @restrictions.ladders?.has(trip.ladder.name) == false)
+  @is_promotional and @refusal_of(trip) is not none
 }
 
 // The restrictions go on applying for as long as the credit's money is on a booking.
@@ -74,11 +73,15 @@ pub fn Credit.check_allows(self, guest: Name, trip: Trip) {
   claim if succeeds { @allows(trip) }
 
   if guest != @owner and not @restrictions.transferable { fail Refusal.wrong_guest(@id, @owner) }
-  if @restrictions.sail_by is some(last) and trip.sails > last {
-    fail Refusal.sails_too_late(@id, last)
+  if @refusal_of(trip) is some(reason) { fail reason }
+}
+
+// Returns none if the credit allows the trip's date and ladder.
+fn Credit.refusal_of(self, trip: Trip) -> Refusal? {
+  if @restrictions.sail_by is some(last) and trip.sails > last { return :sails_too_late(@id, last) }
+  if @restrictions.ladders is some(allowed) and not allowed.has(trip.ladder.name) {
+    return :wrong_ladder(@id, trip.ladder.name)
   }
 
-  if @restrictions.ladders is some(allowed) and not allowed.has(trip.ladder.name) {
-    fail Refusal.wrong_ladder(@id, trip.ladder.name)
-  }
+  none
 }
