@@ -1,15 +1,15 @@
 // Tells an agent what canceling or moving would return, and when that gets worse. A quote applies
-// the real event to a copy of the account, so it has no rules of its own to get wrong.
+// the real event to a copy of the account, so that it can't differ from what the guest gets. Only
+// `forgone_renewals` works another way.
 import time { Date }
 import ./account { Account }
 import ./booking { Booking }
-import ./credit { Credit }
 import ./event { Cancel, Event, Move }
 import ./ledger { Holding }
 import ./money { Amount }
 import ./names { Name }
 import ./receipt { Line, Receipt, Totals }
-import ./settlement { Stake }
+import ./settlement
 
 pub type Request = cancel(Cancel) | move(Move)
 
@@ -130,18 +130,20 @@ fn after_moving(take trial: Account, day: Date, move: Move) -> Aftermath {
   }
 }
 
-// Asks how the money that a move kept would have come back from the booking as it was.
+// No one event answers this, since a move renews nothing that it keeps, and a cancellation's
+// receipt doesn't say which money a move would have kept. So this goes through what the move kept,
+// and asks the rule that a cancellation follows about the booking as it was.
 fn forgone_renewals(moved: Account, day: Date, id: Name, unmoved: Booking) -> List<ForgoneRenewal> {
   var found = Map<Name, ForgoneRenewal>()
   for holding in moved.ledger.holdings(:booking(id)) {
+    if holding.position.kind == :refundable { continue }  // It would come back in cash.
     origin = moved.credit_behind(holding) else continue
-    form = Stake { holding, origin }.form(unmoved, day, as_credit: false)
-    :new_credit(expires, restrictions) = form else continue
+    new_date = settlement.renewed_until(origin, unmoved, day) else continue
     edit renewal = found.get_or_insert(origin.id, ForgoneRenewal {
       credit: origin.id,
       amount: 0,
       use_by: origin.last_day(),
-      new_date: Credit { ..origin, expires, restrictions }.last_day(),
+      new_date,
     })
 
     renewal.amount += holding.amount

@@ -109,9 +109,18 @@ fn Needs.draw_on(edit self, stake: Stake) -> Share {
   Share { stake, kept, charged, returned: amount - kept - charged }
 }
 
-// The day on which a new credit from this booking would expire.
-pub spec fn new_date(booking: Booking, day: Date) -> Date {
+// Returns the day on which a new credit from this booking would expire.
+fn new_expiry(booking: Booking, day: Date) -> Date {
   day.plus_months(booking.trip.ladder.credit_months) else end_of_calendar
+}
+
+// Returns the new "use by" day of a credit's money, if it's renewed on coming back from this
+// booking as credit. That takes the line's cancellation, and a credit that ends before a new one
+// would.
+pub fn renewed_until(origin: Credit, booking: Booking, day: Date) -> Date? {
+  if booking.status != :canceled_by_line { return none }
+  until = new_expiry(booking, day)
+  if origin.last_day() < until { until } else { none }
 }
 
 // Says how a stake comes back from a booking. With `as_credit`, the guest prefers credit to cash.
@@ -130,17 +139,14 @@ pub fn Stake.form(self, booking: Booking, day: Date, as_credit: Bool) -> Form {
   is_refundable = @kind() == :refundable
   if is_refundable and not as_credit { return :cash }
 
-  ladder = booking.trip.ladder
-  expires = day.plus_months(ladder.credit_months) else end_of_calendar
-  origin = @origin
-    else return :new_credit(expires, Restrictions { transferable: ladder.credit_transferable })
+  origin = @origin else {
+    terms = Restrictions { transferable: booking.trip.ladder.credit_transferable }
+    return :new_credit(new_expiry(booking, day), terms)
+  }
 
-  if booking.status == :canceled_by_line and origin.last_day() < expires {
-    sail_by = origin.restrictions.sail_by.map(last => max(last, expires))
-    return :new_credit(max(origin.expires, expires), Restrictions {
-      ..origin.restrictions,
-      sail_by,
-    })
+  if renewed_until(origin, booking, day) is some(until) {
+    sail_by = origin.restrictions.sail_by.map(last => max(last, until))
+    return :new_credit(max(origin.expires, until), Restrictions { ..origin.restrictions, sail_by })
   }
 
   if is_refundable and origin.is_expired(day) { :cash } else { :same_credit(origin) }

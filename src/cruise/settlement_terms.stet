@@ -1,5 +1,10 @@
-// The terms for claims about dividing a booking's money. None of this is built into the program.
+// The terms for claims about money that leaves a booking. None of this is built into the program.
 part of settlement
+
+// The day on which a new credit from this booking would expire. The code works that out for itself.
+pub spec fn new_date(booking: Booking, day: Date) -> Date {
+  day.plus_months(booking.trip.ladder.credit_months) else end_of_calendar
+}
 
 // The stakes that a claim adds up. Those that aren't left behind are eligible for the next fare.
 pub type Group = all | paid | eligible | left_behind
