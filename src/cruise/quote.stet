@@ -1,6 +1,8 @@
 // Tells an agent what canceling or moving would return, and when that gets worse. A quote applies
 // the real event to a copy of the account, so that it can't differ from what the guest gets. Only
 // `forgone_renewals` works another way.
+part worse
+
 import time { Date }
 import ./account { Account }
 import ./booking { Booking }
@@ -9,6 +11,7 @@ import ./ledger { Holding }
 import ./money { Amount }
 import ./names { Name }
 import ./receipt { Line, Receipt, Totals }
+import ./refusal { Refusal }
 import ./settlement
 
 pub type Request = cancel(Cancel) | move(Move)
@@ -41,19 +44,6 @@ pub data Quote {
   last_day: Date?,     // The request is refused after this day. With none, there's no deadline.
 }
 
-// One person's money on a booking that came from one credit, or that they paid directly.
-data Purse { owner: Name, via: Name? }
-
-// What's left of a purse after a request. Each amount includes the one before it.
-data Standing {
-  cash: Amount = 0,
-  refundable: Amount = 0,
-  usable: Amount = 0,
-  uncharged: Amount = 0,
-}
-
-data Prospect { offer: Offer, standings: Map<Purse, Standing> }
-
 pub fn Request.booking(self) -> Name {
   match self {
     :cancel(request) => request.booking
@@ -70,62 +60,22 @@ fn Request.event(self) -> Event {
 
 // Fails with the Refusal that the request itself would get today.
 pub fn Quote.new(account: Account, day: Date, request: Request) -> Quote {
-  today = prospect_on(account, day, request)
-  worse = worse_offers(account, request, today)
+  today = Prospect(account, day, request)
+  worse = WorseOffers(account, request, today).list()
   aftermath = if request is :move(move) { after_moving(account, day, move) } else { none }
   Quote { today: today.offer, aftermath, worse, last_day: deadline(account, request) }
-}
-
-fn worse_offers(
-  account: Account,
-  request: Request,
-  today: Prospect,
-  first_only: Bool = false,
-) -> List<Offer> {
-  last_day = deadline(account, request)
-  var worse = List<Offer>(), previous = today
-  for later in turning_points(account, request.booking()) {
-    if later <= today.offer.day or (last_day is some(last) and later > last) { continue }
-    prospect = prospect_on(account, later, request)
-    if prospect.is_worse_than(previous) {
-      worse.push(prospect.offer)
-      if first_only { break }
-    }
-
-    previous = prospect
-  }
-
-  worse
-}
-
-fn prospect_on(take trial: Account, day: Date, request: Request) -> Prospect {
-  id = request.booking()
-  receipt = trial.apply(day, request.event())
-  credited = receipt.lines.filter(line => line.outcome is :credit(_)).map(line => line.holding)
-  kept = trial.ledger.holdings(:booking(id))
-  locked = ledger.total_of((credited + kept).filter(holding => holding.position.kind == :locked))
-  after = trial.booking(id)
-  offer = Offer {
-    day,
-    receipt,
-    carried: after.carried,
-    covered: after.carried_on_paid - after.carried,
-    locked,
-  }
-
-  Prospect { offer, standings: standings(receipt, kept) }
 }
 
 fn after_moving(take trial: Account, day: Date, move: Move) -> Aftermath {
   unmoved = copy trial.booking(move.booking)
   _ = trial.apply(day, :move(move))
   canceling: Request = :cancel(Cancel { booking: move.booking })
-  canceled = prospect_on(trial, day, canceling)
+  canceled = Prospect(trial, day, canceling)
   Aftermath {
     due: trial.amount_due(move.booking),
     taxes_due: trial.taxes_due(move.booking),
     if_canceled: canceled.offer.receipt.totals(),
-    worse_from: worse_offers(trial, canceling, canceled, first_only: true).first()?.day,
+    worse_from: WorseOffers(trial, canceling, canceled).first()?.day,
     forgone_renewals: forgone_renewals(trial, day, move.booking, unmoved),
   }
 }
@@ -152,72 +102,10 @@ fn forgone_renewals(moved: Account, day: Date, id: Name, unmoved: Booking) -> Li
   found.values().sorted_by(renewal => renewal.credit)
 }
 
-// Totals aren't enough, since a credit-only step can change which money pays the same penalty.
-fn Prospect.is_worse_than(self, other: Prospect) -> Bool {
-  @offer.whole_penalty() > other.offer.whole_penalty()
-    or @offer.locked > other.offer.locked
-    or other.standings.any((purse, had) => (@standings.get(purse) else Standing {}).is_below(had))
-}
-
-fn Offer.whole_penalty(self) -> Amount { @receipt.totals().penalty + @carried }
-
-fn Standing.is_below(self, other: Standing) -> Bool {
-  @cash < other.cash
-    or @refundable < other.refundable
-    or @usable < other.usable
-    or @uncharged < other.uncharged
-}
-
-// `kept` is the money that stays on the booking.
-fn standings(receipt: Receipt, kept: [Holding]) -> Map<Purse, Standing> {
-  var found = Map<Purse, Standing>()
-  for Line { holding, outcome } in receipt.lines {
-    if outcome is :penalty { continue }
-    edit standing = found.get_or_insert(Purse(holding), Standing {})
-    standing.uncharged += holding.amount
-    if outcome is not :expired(_) { standing.add_usable(holding) }
-    if outcome is :cash { standing.cash += holding.amount }
-  }
-
-  for holding in kept {
-    edit standing = found.get_or_insert(Purse(holding), Standing {})
-    standing.uncharged += holding.amount
-    standing.add_usable(holding)
-  }
-
-  found
-}
-
-fn Purse.new(holding: Holding) -> Purse {
-  Purse { owner: holding.owner, via: holding.position.via }
-}
-
-fn Standing.add_usable(edit self, holding: Holding) {
-  @usable += holding.amount
-  if holding.position.kind == :refundable { @refundable += holding.amount }
-}
-
 fn deadline(account: Account, request: Request) -> Date? {
   booking = account.booking(request.booking())
   var sailings = List<Date>()
   if booking.status == :active { sailings.push(booking.trip.sails) }
   if request is :move(move) { sailings.push(move.sails) }
   sailings.min()
-}
-
-// An offer can only get worse when a step of the ladder begins or a credit runs out. A trip that
-// the line canceled has no penalty, and renews any credit that has run out.
-fn turning_points(account: Account, id: Name) -> List<Date> {
-  booking = account.booking(id)
-  if booking.status == :canceled_by_line { return [] }
-
-  var days = booking.trip.ladder.step_dates(booking.trip.sails)
-  for holding in account.ledger.holdings(:booking(id)) {
-    credit = account.credit_behind(holding) else continue
-    if credit.last_day().plus_days(1) is some(lapsed) { days.push(lapsed) }
-  }
-
-  days.sort()
-  days.dedup()
-  days
 }
