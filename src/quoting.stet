@@ -3,7 +3,7 @@ import time { Date }
 import ./cruise/account { Account }
 import ./cruise/ledger
 import ./cruise/money
-import ./cruise/quote { ForgoneRenewal, Offer, Quote, Request }
+import ./cruise/quote { Aftermath, ForgoneRenewal, Offer, Quote, Request }
 import ./cruise/receipt { Line, Totals }
 import ./wording { columns, kind_name }
 
@@ -18,33 +18,7 @@ pub fn lines(account: Account, day: Date, request: Request) -> List<Text> {
   var out: List<Text> = ["{action} on {day} returns {summary(today.receipt.totals())}."]
   out += receipt_table(today)
   if quoted.aftermath is some(after) {
-    if today.carried > 0 {
-      out.push("A penalty of {money.format(today.carried)} travels with it.")
-    }
-
-    if today.covered > 0 {
-      out.push(wording.penalty_on_paid(today.carried + today.covered))
-    }
-
-    if today.locked > 0 {
-      out.push(
-        "{money.format(today.locked)} is no longer refundable, and moving won't change that."
-      )
-    }
-
-    if after.due > 0 {
-      out.push("{money.format(after.due)} would be due on the new fare.")
-    }
-
-    if after.taxes_due > 0 {
-      out.push("{money.format(after.taxes_due)} would be due on taxes.")
-    }
-
-    out += after.forgone_renewals.map(describe_forgone)
-    out.push("Canceling right after would return {summary(after.if_canceled)}.")
-    if after.worse_from is some(worse) {
-      out.push("After this move, canceling gets worse from {worse}.")
-    }
+    out += what_travels(today) + what_falls_due(after) + canceling_after(after)
   }
 
   out.push("")
@@ -56,6 +30,46 @@ fn summary(totals: Totals) -> Text {
   if totals.cash > 0 { parts.push("{money.format(totals.cash)} in cash") }
   if totals.credit > 0 { parts.push("{money.format(totals.credit)} in credit") }
   if parts.is_empty() { "nothing" } else { parts.join(" and ") }
+}
+
+// Says what a move doesn't escape.
+fn what_travels(offer: Offer) -> List<Text> {
+  Offer { carried, covered, locked, .. } = offer
+  var out = List<Text>()
+  if carried > 0 {
+    out.push("A penalty of {money.format(carried)} travels with it.")
+  }
+
+  if covered > 0 { out.push(wording.penalty_on_paid(carried + covered)) }
+  if locked > 0 {
+    out.push("{money.format(locked)} is no longer refundable, and moving won't change that.")
+  }
+
+  out
+}
+
+fn what_falls_due(after: Aftermath) -> List<Text> {
+  var out = List<Text>()
+  if after.due > 0 {
+    out.push("{money.format(after.due)} would be due on the new fare.")
+  }
+
+  if after.taxes_due > 0 {
+    out.push("{money.format(after.taxes_due)} would be due on taxes.")
+  }
+
+  out
+}
+
+// Says how canceling would go once the move is made, beginning with the renewals that it has lost.
+fn canceling_after(after: Aftermath) -> List<Text> {
+  var out = after.forgone_renewals.map(describe_forgone)
+  out.push("Canceling right after would return {summary(after.if_canceled)}.")
+  if after.worse_from is some(worse) {
+    out.push("After this move, canceling gets worse from {worse}.")
+  }
+
+  out
 }
 
 fn describe_forgone(renewal: ForgoneRenewal) -> Text {
