@@ -1,5 +1,5 @@
 // An account holds the bookings, credits and money of one party of guests. Only `apply` changes it.
-part payouts, promises
+part payouts, promises, release_proof
 
 import time { Date }
 import ./booking { Booking, Trip }

@@ -1,6 +1,8 @@
 // The terms that an account's claims are stated in. None of this is built into the program.
 part of account
 
+// ---- Where money may be ----
+
 spec fn is_real(
   position: Position,
   owner: Name,
@@ -35,6 +37,24 @@ spec fn suits_trip(
     and credit.allows(booking.trip)
 }
 
+spec fn Account.promotions_allow(self, id: Name, trip: Trip) -> Bool {
+  every _, each in @ledger.funds {
+    every position, _ in each.balances {
+      if position.place == :booking(id) and position.kind == :promotional {
+        position.via is some(via) and @credits.get(via) is some(credit) and credit.allows(trip)
+      }
+    }
+  }
+}
+
+// Counts the money from promotions that don't allow a trip. With no trip, it counts none.
+spec fn Account.barred_from(self, next: Trip?) -> Counted {
+  :promotions_except(@credits.keys()
+    .filter(id => if next is some(trip) { @credits.get(id)?.allows(trip) == true } else { true }))
+}
+
+// ---- Which bookings an event changes ----
+
 spec fn cancels(event: Event, id: Name) -> Bool {
   match event {
     :cancel(request) => request.booking == id
@@ -62,22 +82,16 @@ spec fn Account.is_on_trip(
   trip.sails == sails and trip.fare == fare and ladder == trip.ladder
 }
 
-// Nothing is due once the guest or the line has canceled. Otherwise, what's due and what's been
-// paid into a place make up its price.
-spec fn Account.is_due(self, id: Name, due: Amount, price: Amount, place: Place) -> Bool {
-  booking = @bookings.get(id) else return false
-  if booking.status == :active { due + @ledger.held(place, :everything) == price } else { due == 0 }
+spec fn Account.spares_other_bookings(self, earlier: Account, id: Name) -> Bool {
+  every other: Name {
+    other == id
+      or (@bookings.get(other) == earlier.bookings.get(other)
+        and @ledger.held(:penalty(other), :everything)
+          == earlier.ledger.held(:penalty(other), :everything))
+  }
 }
 
-// Cash can come from a credit at any time, and from a booking until it sails or its ladder turns
-// credit-only. Neither happens to a trip that was canceled.
-spec fn Account.can_refund_from(self, day: Date, place: Place) -> Bool {
-  :booking(id) = place else return place is :credit(_)
-  booking = @bookings.get(id) else return false
-  days_left = time.days_between(day, booking.trip.sails)
-  booking.status != :active
-    or (day <= booking.trip.sails and not booking.trip.ladder.is_credit_only(days_left))
-}
+// ---- What a move or a cancellation keeps and charges ----
 
 // What canceling a booking has to take from its money: the penalty, as far as the money goes.
 spec fn Account.cost(self, day: Date, id: Name, counted: Counted) -> Money {
@@ -87,12 +101,6 @@ spec fn Account.cost(self, day: Date, id: Name, counted: Counted) -> Money {
   from_paid = min(@ledger.held(:booking(id), :paid_only), booking.penalty_on_paid(day))
   if counted == :paid_only { return from_paid }
   max(from_paid, min(@ledger.held(:booking(id), :everything), booking.penalty(day)))
-}
-
-// Counts the money from promotions that don't allow a trip. With no trip, it counts none.
-spec fn Account.barred_from(self, next: Trip?) -> Counted {
-  :promotions_except(@credits.keys()
-    .filter(id => if next is some(trip) { @credits.get(id)?.allows(trip) == true } else { true }))
 }
 
 // What a booking keeps for its next trip, if it has one: all that may pay for it, and fits its
@@ -162,6 +170,14 @@ spec fn Account.has_moved(
     and now.carried_on_paid == was.penalty_on_paid(day) - from_paid
 }
 
+// ---- The terms on which money comes back as credit ----
+
+spec fn Account.honors_terms(self, day: Date, id: Name, line: Line) -> Bool {
+  @is_renewed_by_rule(day, id, line)
+    and @spares_promotion(day, id, line)
+    and @keeps_restrictions(line)
+}
+
 // Money from a credit that comes back as credit goes to that same one, unless the line canceled
 // and it has too little time left. Then each of its dates is moved up to the new date.
 spec fn Account.is_renewed_by_rule(self, day: Date, id: Name, line: Line) -> Bool {
@@ -197,11 +213,7 @@ spec fn Account.keeps_restrictions(self, line: Line) -> Bool {
     and every name: Name { given.is_good_for(name) == origin.is_good_for(name) }
 }
 
-spec fn Account.honors_terms(self, day: Date, id: Name, line: Line) -> Bool {
-  @is_renewed_by_rule(day, id, line)
-    and @spares_promotion(day, id, line)
-    and @keeps_restrictions(line)
-}
+// ---- Taxes and their refunds ----
 
 spec fn taxes_of(bookings: Map<Name, Booking>, id: Name) -> Money { bookings.get(id)?.taxes else 0 }
 
@@ -240,96 +252,6 @@ spec fn Account.differs_only_in_taxes(self, earlier: Account) -> Bool {
     }
 }
 
-spec fn Account.spares_other_bookings(self, earlier: Account, id: Name) -> Bool {
-  every other: Name {
-    other == id
-      or (@bookings.get(other) == earlier.bookings.get(other)
-        and @ledger.held(:penalty(other), :everything)
-          == earlier.ledger.held(:penalty(other), :everything))
-  }
-}
-
-// The rest carry the proof from dividing a booking's money, through its receipt, to the ledger.
-
-spec fn taken(lines: [Line], id: Name, counted: Counted) -> Money {
-  lines.sum(line => line.holding.held(:booking(id), counted))
-}
-
-spec fn leaving(shares: [Share], id: Name, counted: Counted) -> Money {
-  shares.sum(share => if share.stake.holding.position.counts(:booking(id), counted) {
-    share.charged + share.returned
-  } else {
-    0
-  })
-}
-
-// The shares charge what they should, and take off the booking all that it doesn't keep.
-spec fn Account.is_settled_by(self, day: Date, id: Name, next: Trip?, shares: [Share]) -> Bool {
-  (place, barred) = (Place.booking(id), @barred_from(next))
-  total_charged(shares, :all) == @charge(day, id, next, :everything)
-    and total_charged(shares, :paid) == @charge(day, id, next, :paid_only)
-    and leaving(shares, id, :everything)
-      == @ledger.held(place, :everything) - @kept(id, next, :everything)
-    and leaving(shares, id, :paid_only)
-      == @ledger.held(place, :paid_only) - @kept(id, next, :paid_only)
-    and leaving(shares, id, barred) == @ledger.held(place, barred)
-}
-
-// Matches the ledger's ways of counting money with the groups of stakes.
-proof fn sum_what_leaves(shares: [Share], id: Name, barred: Counted) {
-  require every share in shares {
-    share.stake.holding.position.place == :booking(id)
-      and share.stake.is_left_behind == share.stake.holding.position.counts(:booking(id), barred)
-  }
-
-  claim leaving(shares, id, :everything)
-    == total_charged(shares, :all) + total_returned(shares, :all)
-  claim leaving(shares, id, :paid_only)
-    == total_charged(shares, :paid) + total_returned(shares, :paid)
-  claim leaving(shares, id, barred)
-    == total_charged(shares, :left_behind) + total_returned(shares, :left_behind)
-}
-
-spec fn Account.promotions_allow(self, id: Name, trip: Trip) -> Bool {
-  every _, each in @ledger.funds {
-    every position, _ in each.balances {
-      if position.place == :booking(id) and position.kind == :promotional {
-        position.via is some(via) and @credits.get(via) is some(credit) and credit.allows(trip)
-      }
-    }
-  }
-}
-
-proof fn none_barred(now: Account, earlier: Account, id: Name, next: Trip?) {
-  require now.ledger.held(:booking(id), earlier.barred_from(next)) == 0
-  require every name, credit in earlier.credits { now.credits.get(name) == credit }
-
-  claim if next is some(trip) { now.promotions_allow(id, trip) }
-
-  ledger.nothing_held(now.ledger, :booking(id), earlier.barred_from(next))
-}
-
-spec fn Account.is_on(self, id: Name, holding: Holding) -> Bool {
-  holding.position.place == :booking(id)
-    and holding.position.kind != :tax
-    and @ledger.funds.get(holding.source)?.owner == holding.owner
-}
-
-spec fn Account.is_origin_of(self, stake: Stake) -> Bool {
-  Holding { owner, position, .. } = stake.holding
-  id = position.via else return stake.origin is none
-  stake.origin == @credits.get(id) and may_hold(@credits, id, owner, position.kind)
-}
-
-spec fn Account.can_post(self, id: Name, line: Line) -> Bool {
-  @is_on(id, line.holding) and match line.outcome {
-    :cash => line.holding.position.kind == :refundable
-    :credit(credit) | :expired(credit) =>
-      may_hold(@credits, credit.id, line.holding.owner, line.holding.position.kind)
-    :penalty => true
-  }
-}
-
 // The booking kept the tax money that fits in `keep`, and no other money on any booking has moved.
 spec fn Account.has_kept_taxes(self, earlier: Account, id: Name, keep: Amount) -> Bool {
   @ledger.tax_money(id) == min(earlier.ledger.tax_money(id), keep)
@@ -348,4 +270,23 @@ spec fn spares_other_places(now: Ledger, earlier: Ledger, id: Name) -> Bool {
 
 spec fn is_tax_refund(line: Line) -> Bool {
   line.outcome is :cash and line.holding.position.kind == :tax and line.holding.position.via is none
+}
+
+// ---- What's due, and what's refundable ----
+
+// Nothing is due once the guest or the line has canceled. Otherwise, what's due and what's been
+// paid into a place make up its price.
+spec fn Account.is_due(self, id: Name, due: Amount, price: Amount, place: Place) -> Bool {
+  booking = @bookings.get(id) else return false
+  if booking.status == :active { due + @ledger.held(place, :everything) == price } else { due == 0 }
+}
+
+// Cash can come from a credit at any time, and from a booking until it sails or its ladder turns
+// credit-only. Neither happens to a trip that was canceled.
+spec fn Account.can_refund_from(self, day: Date, place: Place) -> Bool {
+  :booking(id) = place else return place is :credit(_)
+  booking = @bookings.get(id) else return false
+  days_left = time.days_between(day, booking.trip.sails)
+  booking.status != :active
+    or (day <= booking.trip.sails and not booking.trip.ladder.is_credit_only(days_left))
 }
