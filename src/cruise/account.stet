@@ -18,7 +18,7 @@ import ./settlement { Dues, Share, Stake, held, total_charged, total_returned }
 
 pub type Account {
   ladders: Map<Name, Ladder>,
-  last_day: Date? = none,
+  last_event_day: Date? = none,
   pub readonly bookings: Map<Name, Booking> = Map(),
   pub readonly credits: Map<Name, Credit> = Map(),
   pub readonly ledger: Ledger = Ledger(),
@@ -164,12 +164,12 @@ pub fn Account.apply(edit self, day: Date, event: Event) -> Receipt {
     :set_taxes(request) => receipt = @set_taxes(day, request)
   }
 
-  @last_day = day
+  @last_event_day = day
   receipt
 }
 
 pub fn Account.check_not_past(self, day: Date) {
-  if @last_day is some(last) and day < last { fail Refusal.out_of_order(last) }
+  if @last_event_day is some(last) and day < last { fail Refusal.out_of_order(last) }
 }
 
 pub fn Account.booking(self, id: Name) -> read Booking {
@@ -201,7 +201,7 @@ pub fn Account.taxes_due(self, id: Name) -> Amount {
 
 // Lists the fare money in a place that's still refundable on a day, before any penalty.
 pub fn Account.refundable(self, day: Date, place: Place) -> List<Holding> {
-  claim fails == (@last_day is some(last) and day < last)
+  claim fails == (@last_event_day is some(last) and day < last)
   claim if succeeds {
     result == if @can_refund_from(day, place) { @recorded_as_refundable(place) } else { [] }
   }

@@ -24,7 +24,9 @@ pub data Position {
   via: Name? = none,  // For money on a booking, the credit that it came from.
 }
 
-// Returns where a payment's tax money starts, given where its fare money does.
+// Returns where a payment's tax money starts, given where its fare money does. A promotion starts
+// in a credit and has no tax money, so it gets a position that stays empty. That lets a fund's code
+// and claims treat both alike, with taxes of 0.
 pub fn Position.for_taxes(self) -> Position {
   Position { place: if @place is :booking(id) { :taxes(id) } else { @place }, kind: :tax }
 }

@@ -25,7 +25,7 @@ pub data Berth {
 
 pub data Model {
   ladders: Map<Name, Ladder>,
-  last_day: Date? = none,
+  last_event_day: Date? = none,
   berths: Map<Name, Berth> = Map(),
   credits: Map<Name, Credit> = Map(),
   lots: List<Holding> = [],  // All the money.
@@ -137,7 +137,7 @@ fn Model.left_behind(self, request: event.Move) -> List<Name> {
 // Lists every reason to refuse an event, since the rules don't say which of several is given.
 pub fn Model.refusals(self, on: Date, next: Event) -> List<Refusal> {
   var found = List<Refusal>()
-  if @last_day is some(last) and on < last { found.push(:out_of_order(last)) }
+  if @last_event_day is some(last) and on < last { found.push(:out_of_order(last)) }
   match next {
     :book(new) => {
       found += @ladder_refusals(new.ladder)
@@ -205,7 +205,7 @@ pub fn Model.refusals(self, on: Date, next: Event) -> List<Refusal> {
 
 // Carries out an event that has no refusals, and returns the lines of its receipt.
 pub fn Model.apply(edit self, on: Date, next: Event) -> List<Line> {
-  @last_day = on
+  @last_event_day = on
   var lines = List<Line>()
   match next {
     :book(new) => @berths[new.booking] = Berth {
