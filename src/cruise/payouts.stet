@@ -184,8 +184,8 @@ fn Account.shares(self, day: Date, id: Name, next: Trip?) -> List<Share> {
     penalty_on_paid: booking.penalty_on_paid(day),
   }
 
-  shares = settlement.divide(stakes, dues)
   proof settlement.paid_money_is_eligible(stakes)
+  shares = settlement.divide(stakes, dues)
   proof sum_what_leaves(shares, id, @barred_from(next))
   shares
 }

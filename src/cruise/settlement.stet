@@ -35,15 +35,16 @@ table turn(kind: Kind) -> Int {
 fn Stake.kind(self) -> Kind { @holding.position.kind }
 
 // Within a turn, what has to be used soonest goes first, and then what reached the booking first.
-fn in_turn(stakes: [Stake]) -> List<Stake> {
-  claim is_permutation(result, stakes)
+fn in_turn(take stakes: List<Stake>) -> List<Stake> {
+  claim is_permutation(result, old stakes)
   claim every at in 1..result.size { result[at - 1].is_paid() or not result[at].is_paid() }
 
-  stakes.sorted_by(stake => (turn(stake.kind()), stake.origin?.last_day() else end_of_calendar))
+  stakes.sort_by(stake => (turn(stake.kind()), stake.origin?.last_day() else end_of_calendar))
+  stakes
 }
 
 // Splits each stake into what's kept for the next fare, what's charged, and what's returned.
-pub fn divide(stakes: [Stake], dues: Dues) -> List<Share> {
+pub fn divide(take stakes: List<Stake>, dues: Dues) -> List<Share> {
   proved require dues.penalty <= dues.penalty_on_paid
   proved require every stake in stakes { not (stake.is_left_behind and stake.is_paid()) }
 
@@ -55,11 +56,13 @@ pub fn divide(stakes: [Stake], dues: Dues) -> List<Share> {
   claim every share in result { share.charged <= dues.penalty_on_paid }
   claim is_divided(stakes, dues, result)
 
-  ordered = in_turn(stakes)
   var shares = List<Share>(), needs = Needs(stakes, dues)
+  queue = in_turn(stakes)
+  spec ordered = queue
   spec at_first = needs
-  for at, stake in ordered {
+  for at, stake in take queue {
     invariant has_shared_out(ordered[..at], at_first, shares, needs)
+    invariant every share in shares { share.charged <= dues.penalty_on_paid }
     invariant if at == 0 or ordered[at - 1].is_paid() {
       held(ordered[..at], :paid) == held(ordered[..at], :eligible)
     }
@@ -93,7 +96,7 @@ fn Needs.new(stakes: [Stake], dues: Dues) -> Needs {
 }
 
 // Takes what's needed from a stake, for the fare and then for the penalty, and returns the rest.
-fn Needs.draw_on(edit self, stake: Stake) -> Share {
+fn Needs.draw_on(edit self, take stake: Stake) -> Share {
   amount = stake.holding.amount
   if stake.is_left_behind {
     covered = min(amount, @uncovered)
