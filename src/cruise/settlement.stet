@@ -53,7 +53,7 @@ pub fn divide(take stakes: List<Stake>, dues: Dues) -> List<Share> {
     share.kept + share.charged + share.returned == share.stake.holding.amount
   }
 
-  claim every share in result { share.charged <= dues.penalty_on_paid }
+  claim every share in result { share.charged <= highest_charge(stakes, dues) }
   claim is_divided(stakes, dues, result)
 
   var shares = List<Share>(), needs = Needs(stakes, dues)
@@ -62,7 +62,10 @@ pub fn divide(take stakes: List<Stake>, dues: Dues) -> List<Share> {
   spec at_first = needs
   for at, stake in take queue {
     invariant has_shared_out(ordered[..at], at_first, shares, needs)
-    invariant every share in shares { share.charged <= dues.penalty_on_paid }
+    invariant every share in shares {
+      share.charged <= max(at_first.charge_on_paid, at_first.uncovered)
+    }
+
     invariant if at == 0 or ordered[at - 1].is_paid() {
       held(ordered[..at], :paid) == held(ordered[..at], :eligible)
     }

@@ -53,6 +53,11 @@ pub spec fn is_divided(stakes: [Stake], dues: Dues, shares: [Share]) -> Bool {
     and total_returned(shares, :paid) == max(paid - max(fare, penalty_on_paid), 0)
 }
 
+// No one stake is charged more than lies beyond the fare, or beyond all the eligible money.
+pub spec fn highest_charge(stakes: [Stake], dues: Dues) -> Money {
+  max(max(dues.penalty_on_paid - dues.fare, dues.penalty - held(stakes, :eligible)), 0)
+}
+
 // Where `divide` stands once it has drawn on the stakes that it has `seen`.
 spec fn has_shared_out(seen: [Stake], needs: Needs, shares: [Share], unmet: Needs) -> Bool {
   (paid, eligible, left) = (held(seen, :paid), held(seen, :eligible), held(seen, :left_behind))
